@@ -1,0 +1,117 @@
+// Points, and paths made of straight steps between them.
+import math { pi, tau }
+import ./stroke { Spot, slate_size }
+
+pub data Point { x: F64, y: F64 }
+
+pub fn Point.new(x: F64, y: F64) -> Point { Point { x, y } }
+pub fn Point.at(spot: Spot) -> Point { Point(F64(spot.x), F64(spot.y)) }
+pub fn Point.plus(self, other: Point) -> Point { Point(@x + other.x, @y + other.y) }
+pub fn Point.minus(self, other: Point) -> Point { Point(@x - other.x, @y - other.y) }
+pub fn Point.times(self, factor: F64) -> Point { Point(@x * factor, @y * factor) }
+pub fn Point.dot(self, other: Point) -> F64 { @x * other.x + @y * other.y }
+pub fn Point.cross(self, other: Point) -> F64 { @x * other.y - @y * other.x }
+pub fn Point.length(self) -> F64 { @dot(self).sqrt() }
+pub fn Point.distance(self, other: Point) -> F64 { @minus(other).length() }
+pub fn Point.heading(self, to: Point) -> F64 { (to.y - @y).atan2(to.x - @x) }
+pub fn Point.toward(self, to: Point, share: F64) -> Point { @plus(to.minus(self).times(share)) }
+
+pub fn Point.step(self, heading: F64, distance: F64) -> Point {
+  Point(@x + heading.cos() * distance, @y + heading.sin() * distance)
+}
+
+// Chalk that's dragged off the slate runs along its edge.
+pub fn Point.nearest_spot(self) -> Spot {
+  Spot { x: @x.round().to_int_clamped(0, slate_size), y: @y.round().to_int_clamped(0, slate_size) }
+}
+
+pub fn path_of(stroke: [Spot]) -> List<Point> { stroke.map(spot => Point.at(spot)) }
+
+// The shorter turn from one heading to another, which is positive if it's clockwise.
+pub fn turn_between(from: F64, to: F64) -> F64 { (to - from + pi).floor_mod(tau) - pi }
+
+pub fn length_of(path: [Point]) -> F64 {
+  var length = 0.0
+  for i in 1..path.size { length += path[i - 1].distance(path[i]) }
+  length
+}
+
+pub fn center_of(path: [Point]) -> Point {
+  Point(path.sum(point => point.x), path.sum(point => point.y)).times(1.0 / F64(path.size))
+}
+
+// The greatest distance between two of the path's points.
+pub fn width_of(path: [Point]) -> F64 {
+  var width = 0.0
+  for i, point in path {
+    for other in path[..i] { width = max(width, point.distance(other)) }
+  }
+
+  width
+}
+
+// The area inside a path that ends where it began.
+pub fn area_of(path: [Point]) -> F64 {
+  var doubled = 0.0
+  for i in 1..path.size { doubled += path[i - 1].cross(path[i]) }
+  doubled.abs() / 2.0
+}
+
+// The same path in steps of equal length, however fast or slowly each part of it was drawn.
+pub fn in_even_steps(path: [Point], steps: Int) -> List<Point> {
+  require path.size > 0 and steps > 0
+
+  stride = length_of(path) / F64(steps)
+  var points: List<Point> = [path[0]], walked = 0.0
+  for i in 1..path.size {
+    leg = path[i - 1].distance(path[i])
+    while points.size < steps and F64(points.size) * stride < walked + leg {
+      points.push(path[i - 1].toward(path[i], (F64(points.size) * stride - walked) / leg))
+    }
+
+    walked += leg
+  }
+
+  points.grow_to(steps + 1, path[path.size - 1])
+  points
+}
+
+pub fn Point.nearest_on(self, path: [Point]) -> Point {
+  require path.size > 0
+
+  var nearest = path[0], shortest = @distance(path[0])
+  for i in 1..path.size {
+    point = @nearest_between(path[i - 1], path[i])
+    distance = @distance(point)
+    if distance < shortest { (nearest, shortest) = (point, distance) }
+  }
+
+  nearest
+}
+
+fn Point.nearest_between(self, from: Point, to: Point) -> Point {
+  leg = to.minus(from)
+  if leg.dot(leg) == 0.0 { return from }
+  from.toward(to, (@minus(from).dot(leg) / leg.dot(leg)).clamp(0.0, 1.0))
+}
+
+pub fn Point.distance_from(self, path: [Point]) -> F64 { @distance(@nearest_on(path)) }
+
+// Where the step from one point to another passes through a path.
+pub fn crossings(from: Point, to: Point, path: [Point]) -> List<Point> {
+  var found = List<Point>()
+  for i in 1..path.size {
+    (start, end) = (path[i - 1], path[i])
+    (before, after) = (side_of(from, start, end), side_of(to, start, end))
+
+    // A point that's exactly on a line counts as being to one side of it, so that passing through
+    // a corner of the path is counted once.
+    if (before > 0.0) == (after > 0.0) { continue }
+    if (side_of(start, from, to) > 0.0) == (side_of(end, from, to) > 0.0) { continue }
+    found.push(from.toward(to, before / (before - after)))
+  }
+
+  found
+}
+
+fn side_of(point: Point, from: Point, to: Point) -> F64 { to.minus(from).cross(point.minus(from)) }

@@ -1,0 +1,33 @@
+// Strokes for tests to draw with, by steady hands and shaky ones.
+import math { tau }
+import random { Rng }
+import ./geometry { Point, in_even_steps, path_of, width_of }
+import ./stencil { stroke_along }
+import ./stroke { Stroke }
+
+pub fn ring(x: F64, y: F64, radius: F64) -> Stroke {
+  stroke_along(stencil.ring(Point(x, y), radius).outline)
+}
+
+pub fn bar(x: F64, y: F64, to_x: F64, to_y: F64) -> Stroke { through([(x, y), (to_x, to_y)]) }
+
+pub fn hook(x: F64, y: F64, neck_x: F64, neck_y: F64) -> Stroke {
+  stroke_along(stencil.hook(Point(x, y), Point(neck_x, neck_y), :clockwise).outline)
+}
+
+pub fn through(corners: [(F64, F64)]) -> Stroke {
+  stroke_along(corners.map(((x, y)) => Point(x, y)))
+}
+
+// The stroke as a person might copy it: with a slow wander, a tremor, and from either end.
+pub fn shaky(stroke: Stroke, edit rng: Rng) -> Stroke {
+  var path = in_even_steps(path_of(stroke), 60)
+  wander = min(width_of(path) * 0.03, 9.0)
+  phase = rng.float() * tau
+  for i in 0..path.size {
+    path[i] = path[i].step(phase + F64(i) * 0.16, wander).step(rng.float() * tau, 1.5)
+  }
+
+  if rng.chance(0.5) { path.reverse() }
+  stroke_along(path)
+}

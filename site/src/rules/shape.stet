@@ -1,0 +1,88 @@
+// Recognizes a stroke as a ring, a bar or a hook. It's generous, since neatness isn't examined.
+import math { tau }
+import ./geometry {
+  Point, area_of, center_of, in_even_steps, length_of, path_of, turn_between, width_of,
+}
+import ./sketch { Trace }
+
+// A smudge is any stroke that isn't one of the other three.
+pub type Kind = ring | bar | hook | smudge
+
+// A ring's outline ends where it began.
+pub data Shape { kind: Kind, outline: List<Point> } where outline.size > 0
+
+pub const outline_steps = 40
+
+// The widest gap that a ring may be left with, as a share of its girth.
+const widest_gap = 0.42
+
+// How much longer a bar may be than the straight way between its ends.
+const longest_detour = 1.15
+
+pub fn recognize(trace: Trace) -> Shape {
+  path = in_even_steps(path_of(trace.alone), outline_steps)
+  outline = in_even_steps(path_of(trace.placed), outline_steps)
+  (start, end) = best_lap(path)
+  if is_ring(path, closed(path[start..=end])) {
+    return Shape { kind: :ring, outline: closed(outline[start..=end]) }
+  }
+
+  Shape { kind: if is_bar(path) { :bar } else if is_hook(path) { :hook } else { :smudge }, outline }
+}
+
+fn closed(path: [Point]) -> List<Point> { path.list() + [path[0]] }
+
+// People often draw a ring more than once round. This gives the first and last points of the one
+// lap that comes closest to closing, or of the whole path if it never gets round.
+fn best_lap(path: [Point]) -> (Int, Int) {
+  center = center_of(path)
+  var swept: List<F64> = [0.0]
+  for i in 1..path.size {
+    swept.push(swept[i - 1] + turn_between(center.heading(path[i - 1]), center.heading(path[i])))
+  }
+
+  var laps = List<(Int, Int)>()
+  for start in 0..path.size {
+    steps = swept[start..].find_where(angle => (angle - swept[start]).abs() >= tau) else continue
+    laps.push((start, start + steps - 1))
+  }
+
+  laps.min_by(((start, end)) => path[start].distance(path[end])) else (0, path.size - 1)
+}
+
+fn is_ring(path: [Point], lap: [Point]) -> Bool {
+  // For a circle this is the diameter, and it shrinks toward nothing as a loop is flattened.
+  girth = 4.0 * area_of(lap) / length_of(lap)
+  gap = lap[0].distance(lap[lap.size - 2])
+  girth > length_of(lap) / 8.0
+    and gap < girth * widest_gap
+    and path.all(point => point.distance_from(lap) < girth * widest_gap)
+}
+
+fn is_bar(path: [Point]) -> Bool {
+  reach = path[0].distance(path[path.size - 1])
+  length_of(in_even_steps(path, 20)) < reach * longest_detour or is_gone_over(path)
+}
+
+// Whether the chalk went back and forth along one line.
+fn is_gone_over(path: [Point]) -> Bool {
+  end = path.max_by(point => point.distance(path[0])) else return false
+  start = path.max_by(point => point.distance(end)) else return false
+  path.all(point => point.distance_from([start, end]) < start.distance(end) * 0.06)
+}
+
+// A hook bends mostly one way, by more than a bar does and by less than a spiral.
+fn is_hook(path: [Point]) -> Bool {
+  turns = turns_along(in_even_steps(path, 14))
+  clockwise = turns.sum(turn => max(turn, 0.0)).to_degrees()
+  counterclockwise = turns.sum(turn => max(-turn, 0.0)).to_degrees()
+  (bend, counterbend) = (max(clockwise, counterclockwise), min(clockwise, counterclockwise))
+  60.0 < bend - counterbend < 400.0 and counterbend < bend * 0.45
+}
+
+fn turns_along(path: [Point]) -> List<F64> {
+  List.filled_by(
+    path.size - 2,
+    i => turn_between(path[i].heading(path[i + 1]), path[i + 1].heading(path[i + 2])),
+  )
+}
