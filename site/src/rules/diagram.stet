@@ -15,6 +15,9 @@ const middle = Point(500.0, 500.0)
 // How much of the slate a finished diagram spans.
 const shown_span = 760.0
 
+// How far a copy can be out before a gap or a crossing turns into a touch.
+const room_for_error = 36.0
+
 pub fn invent(paper: Paper, candidate: Candidate) -> List<Stroke> {
   var rng = random.stream(candidate, Int(paper))
   loop {
@@ -49,13 +52,13 @@ fn find_room(kind: Kind, shapes: [Shape], edit rng: Rng) -> Shape? {
 }
 
 fn propose_ring(host: Shape, edit rng: Rng) -> Shape {
-  radius = pick([62.0, 80.0, 110.0, 150.0], edit rng)
+  radius = pick([68.0, 85.0, 110.0, 150.0], edit rng)
   if host.kind == :ring and rng.chance(0.2) {
     return stencil.ring(center_of(host.outline[1..]), radius)
   }
 
   (anchor, heading) = pick_anchor(host, edit rng)
-  stencil.ring(anchor.step(heading, pick([0.0, radius, radius, radius + 70.0], edit rng)), radius)
+  stencil.ring(anchor.step(heading, pick([0.0, radius, radius, radius + 85.0], edit rng)), radius)
 }
 
 fn propose_line(kind: Kind, host: Shape, edit rng: Rng) -> Shape {
@@ -97,7 +100,7 @@ fn fits(shape: Shape, others: [Shape]) -> Bool {
   for other in others {
     if disguises(shape, other) or disguises(other, shape) { return false }
     meeting = Meeting(shape, other)
-    if not is_clear(meeting) { return false }
+    if not meeting.is_clear_by(room_for_error) { return false }
     if meeting.relation() == :apart { continue }
 
     // Three lines that meet at one point are hard to tell apart.
@@ -115,11 +118,6 @@ fn fits(shape: Shape, others: [Shape]) -> Bool {
 
 fn is_on_slate(point: Point) -> Bool {
   0.0 <= point.x <= F64(slate_size) and 0.0 <= point.y <= F64(slate_size)
-}
-
-// Whether a very strict examiner and a very lenient one would agree.
-fn is_clear(meeting: Meeting) -> Bool {
-  meeting.relation(leniency: 0.15) == meeting.relation(leniency: 2.0)
 }
 
 // Whether a shape would be hard to make out beside the other.

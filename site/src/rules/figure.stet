@@ -9,7 +9,10 @@ pub type Figure { pub readonly shapes: List<Shape>, relations: List<List<Relatio
 pub fn Figure.new(sketch: Sketch) -> Figure {
   shapes = sketch.traces.map(recognize)
   var relations = List<List<Relation>>()
-  for i, shape in shapes { relations.push(shapes[..i].map(earlier => Meeting(shape, earlier).relation())) }
+  for i, shape in shapes {
+    relations.push(shapes[..i].map(earlier => Meeting(shape, earlier).relation()))
+  }
+
   Figure { shapes, relations }
 }
 
@@ -19,6 +22,10 @@ pub fn Figure.relation(self, first: Int, second: Int) -> Relation {
 }
 
 // A link is any relation but being apart.
-pub fn Figure.are_linked(self, first: Int, second: Int) -> Bool { @relation(first, second) != :apart }
+pub fn Figure.are_linked(self, first: Int, second: Int) -> Bool {
+  @relation(first, second) != :apart
+}
 
-pub fn Figure.link_count(self) -> Int { @relations.sum(row => row.count(relation => relation != :apart)) }
+pub fn Figure.link_count(self) -> Int {
+  @relations.sum(row => row.count(relation => relation != :apart))
+}

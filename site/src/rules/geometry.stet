@@ -102,6 +102,12 @@ pub fn crossings(from: Point, to: Point, path: [Point]) -> List<Point> {
   var found = List<Point>()
   for i in 1..path.size {
     (start, end) = (path[i - 1], path[i])
+
+    // Without this, rounding could make two distant parts of one straight line seem to cross.
+    if not overlaps(from.y, to.y, start.y, end.y) or not overlaps(from.x, to.x, start.x, end.x) {
+      continue
+    }
+
     (before, after) = (side_of(from, start, end), side_of(to, start, end))
 
     // A point that's exactly on a line counts as being to one side of it, so that passing through
@@ -115,3 +121,7 @@ pub fn crossings(from: Point, to: Point, path: [Point]) -> List<Point> {
 }
 
 fn side_of(point: Point, from: Point, to: Point) -> F64 { to.minus(from).cross(point.minus(from)) }
+
+fn overlaps(from: F64, to: F64, start: F64, end: F64) -> Bool {
+  min(from, to) <= max(start, end) and min(start, end) <= max(from, to)
+}

@@ -63,9 +63,14 @@ pub fn Meeting.new(first: Shape, second: Shape) -> Meeting {
   }
 }
 
-// With a `leniency` above 1 more counts as a touch, and below 1 less does.
-pub fn Meeting.relation(self, leniency: F64 = 1.0) -> Relation {
-  slack = @slack * leniency
+pub fn Meeting.relation(self) -> Relation { @relation_given(@slack) }
+
+// Whether an examiner who allowed almost no slack would agree with one who allowed this much more.
+pub fn Meeting.is_clear_by(self, margin: F64) -> Bool {
+  @relation_given(3.0) == @relation_given(@slack + margin)
+}
+
+fn Meeting.relation_given(self, slack: F64) -> Relation {
   if @overshoot > slack { return :crosses }
   if @nearest.0.distance(@nearest.1) > slack { return @nesting }
   match @nesting {
@@ -80,7 +85,7 @@ pub fn Meeting.place(self) -> Point { @nearest.0.toward(@nearest.1, 0.5) }
 // The slack grows with both shapes, but never so far that it would swallow the smaller one.
 fn slack_between(first: Shape, second: Shape) -> F64 {
   (one, other) = (width_of(first.outline), width_of(second.outline))
-  min((one * other).sqrt() * 0.075, min(one, other) * 0.16)
+  min((one * other).sqrt() * 0.1, min(one, other) * 0.23)
 }
 
 fn could_enclose(outer: Shape, inner: Shape) -> Bool {

@@ -24,6 +24,11 @@ test "bars that meet at a corner or end to end touch" {
   expect relate(bar(100, 500, 500, 500), bar(500, 500, 900, 500)) == :touches
 }
 
+test "bars that lie far apart on one diagonal don't touch" {
+  start = F64(each(0..40))
+  expect relate(bar(start, 951.0 - start, 447, 504), bar(763, 188, 590, 361)) == :apart
+}
+
 test "a bar and a ring" {
   circle = ring(500, 500, 300)
   expect relate(bar(400, 500, 600, 500), circle) == :inside

@@ -1,0 +1,56 @@
+// Marks a drawing. There's a mark for each of the original's shapes and for each link between them.
+import ./figure { Figure }
+import ./matching { Matching }
+import ./mistake { Mistake, is_real, list_mistakes }
+import ./search { best_matching }
+
+pub table Grade | title: Str {
+  resit         | "Resit"
+  pass          | "Pass"
+  distinction   | "Distinction"
+}
+
+pub type Marking {
+  pub readonly matching: Matching,
+  pub readonly mistakes: List<Mistake>,
+  // The marks that each mistake loses.
+  pub readonly costs: List<Int>,
+  pub readonly out_of: Int,
+}
+
+pub fn mark(original: Figure, drawn: Figure) -> Marking {
+  claim every mistake in result.mistakes { is_real(mistake, original, drawn, result.matching) }
+
+  mark_as_matched(original, drawn, best_matching(original, drawn, marks_to_spare(worth(original))))
+}
+
+fn mark_as_matched(original: Figure, drawn: Figure, matching: Matching) -> Marking {
+  mistakes = list_mistakes(original, drawn, matching)
+  costs = mistakes.map(mistake => cost(mistake, original, matching))
+  Marking { matching, mistakes, costs, out_of: worth(original) }
+}
+
+fn worth(original: Figure) -> Int { original.shapes.size + original.link_count() }
+
+// A pass takes three quarters of the marks.
+fn marks_to_spare(out_of: Int) -> Int { out_of / 4 }
+
+// A missing shape takes its links with it, or it would pay to leave out a hard one. A link between
+// two missing shapes is only lost once.
+fn cost(mistake: Mistake, original: Figure, matching: Matching) -> Int {
+  :missing(shape) = mistake else return 1
+  var marks = 1
+  for other, partner in matching.partners {
+    if original.are_linked(shape, other) and (partner is not none or other > shape) { marks += 1 }
+  }
+
+  marks
+}
+
+pub fn Marking.marks(self) -> Int { max(@out_of - @costs.sum(), 0) }
+pub fn Marking.pass_mark(self) -> Int { @out_of - marks_to_spare(@out_of) }
+
+pub fn Marking.grade(self) -> Grade {
+  if @mistakes.is_empty() { return :distinction }
+  if @marks() >= @pass_mark() { :pass } else { :resit }
+}

@@ -1,0 +1,121 @@
+import math { tau }
+import random { Rng }
+import ./diagram { invent }
+import ./geometry { Point, path_of }
+import ./hands { bar, hook, ring, shaky }
+import ./mistake { Pair }
+import ./paper { Candidate, Paper }
+import ./sketch { Sketch }
+import ./stencil { stroke_along }
+import ./stroke { Stroke }
+
+// In a sketch these are shapes 0, 1 and 2. The bar crosses the ring, and the hook is inside it.
+const spoke = bar(50, 500, 350, 500)
+const crook = hook(500, 650, 500, 420)
+const circle = ring(500, 500, 300)
+
+fn figure(strokes: [Stroke]) -> Figure { Figure(Sketch(strokes)) }
+
+fn marking_of(strokes: [Stroke]) -> Marking {
+  mark(figure([spoke, crook, circle]), figure(strokes))
+}
+
+fn redrawn(strokes: [Stroke], move: fn(Point) -> Point) -> List<Stroke> {
+  strokes.map(stroke => stroke_along(path_of(stroke).map(point => move(point))))
+}
+
+fn any_shape(edit rng: Rng) -> Stroke {
+  start = Point(300.0 + rng.float() * 400.0, 300.0 + rng.float() * 400.0)
+  end = start.step(rng.float() * tau, 100.0 + rng.float() * 200.0)
+  match rng.below(3) {
+    0 => ring(start.x, start.y, start.distance(end))
+    1 => bar(start.x, start.y, end.x, end.y)
+    else => hook(start.x, start.y, end.x, end.y)
+  }
+}
+
+// The slow model, which marks every matching there is.
+fn fewest_lost(original: Figure, drawn: Figure, matching: Matching) -> Int {
+  if matching.partners.size == original.shapes.size {
+    return mark_as_matched(original, drawn, matching).costs.sum()
+  }
+
+  var partners: List<Int?> = [none]
+  for i, shape in drawn.shapes {
+    if shape.kind != :smudge { partners.push(i) }
+  }
+
+  longer = partners.filter_map(partner => matching.followed_by(partner))
+  longer.map(next => fewest_lost(original, drawn, next)).min() else panic("none is always a choice")
+}
+
+test "a true copy gets a mark for each shape and link" {
+  marking = marking_of([circle, spoke, crook])
+  expect (marking.marks(), marking.out_of, marking.grade()) == (5, 5, :distinction)
+}
+
+test "a bar that stops at the ring loses one mark, and just passes" {
+  marking = marking_of([bar(50, 500, 200, 500), crook, circle])
+  expect marking.mistakes == [
+    :wrong_relation(
+      Pair { original: 2, drawn: 2 },
+      Pair { original: 0, drawn: 0 },
+      :crosses,
+      :touches,
+    ),
+  ]
+  expect (marking.marks(), marking.pass_mark(), marking.grade()) == (4, 4, :pass)
+}
+
+test "a wrong kind and a stray lose a mark each, which is too many" {
+  marking = marking_of([spoke, bar(500, 650, 500, 420), circle, ring(900, 100, 50)])
+  expect marking.mistakes == [:wrong_kind(Pair { original: 1, drawn: 1 }), :stray(3)]
+  expect (marking.marks(), marking.grade()) == (3, :resit)
+}
+
+test "a missing shape is one mistake, which loses its links too" {
+  marking = marking_of([spoke, crook])
+  expect marking.mistakes == [:missing(2)] and marking.costs == [3]
+  expect marking_of([]).costs == [2, 2, 1]
+}
+
+test "marks stop at zero" {
+  expect marking_of(List.filled_by(9, i => bar(0, F64(i) * 100.0, 500, F64(i) * 100.0))).marks()
+    == 0
+}
+
+test "a copy of any diagram is flawless, even if it's turned or mirrored" (
+  paper: Paper,
+  candidate: Candidate,
+) {
+  diagram = invent(paper, candidate)
+  middle = Point(500.0, 500.0)
+  turned = redrawn(
+    diagram,
+    point => middle.step(middle.heading(point) + 1.0, middle.distance(point) * 0.6),
+  )
+  mirrored = redrawn(diagram, point => Point(1000.0 - point.x, point.y))
+  for drawing in [diagram, turned, mirrored] {
+    expect mark(figure(diagram), figure(drawing)).mistakes == []
+  }
+}
+
+test "a shaky, squashed copy of any diagram is flawless" (paper: Paper, candidate: Candidate) {
+  var rng = random.new(candidate)
+  diagram = invent(paper, candidate)
+  drawing =
+    redrawn(diagram.map(stroke => shaky(stroke, edit rng)), point => Point(point.x, point.y * 0.85))
+  expect mark(figure(diagram), figure(drawing)).mistakes == []
+}
+
+test "no other matching would lose fewer marks" (candidate: Candidate) {
+  var rng = random.new(candidate)
+  original = figure(invent(:gremlin, candidate))
+  drawn = figure(List.filled_by(rng.below(7), _ => any_shape(edit rng)))
+  expect mark(original, drawn).costs.sum() == fewest_lost(original, drawn, Matching())
+}
+
+test "a slate full of bars that all cross is marked without trying every matching" {
+  star = List.filled_by(12, i => bar(F64(i) * 80.0, 0, 1000.0 - F64(i) * 80.0, 1000))
+  expect mark(figure(invent(:archdemon, each(0..5))), figure(star)).grade() == :resit
+}
