@@ -1,4 +1,6 @@
-// The proof that stroke order, size and position leave no mark on a sketch.
+// The proof that stroke order, size and position never affect a grade.
+import ./figure { Figure }
+import ./marking { mark }
 import ./sketch { Sketch, Trace, frame_of, trace_of, traces_of }
 import ./stroke { Coordinate, Frame, Offset, Spot, Stroke, greatest, least, slate_size, stretch }
 
@@ -29,7 +31,23 @@ spec fn moves_frame(move: Move, from: Frame, to: Frame) -> Bool {
     and moves(move, move.dy, from.bottom, to.bottom)
 }
 
-pub proof fn sketch_ignores_order(drawing: [Stroke], shuffled: [Stroke]) {
+// Take any drawing, shuffle its strokes, and then resize and move it. It gets the same marks, for
+// the same mistakes.
+pub proof fn marking_is_fair(
+  original: Figure,
+  drawing: [Stroke],
+  shuffled: [Stroke],
+  move: Move,
+  moved: [Stroke],
+) {
+  require is_permutation(drawing, shuffled), moves_drawing(move, shuffled, moved)
+  claim identical(mark(original, Figure(Sketch(drawing))), mark(original, Figure(Sketch(moved))))
+
+  sketch_ignores_order(drawing, shuffled)
+  sketch_ignores_size_and_position(move, shuffled, moved)
+}
+
+proof fn sketch_ignores_order(drawing: [Stroke], shuffled: [Stroke]) {
   require is_permutation(drawing, shuffled)
   claim identical(Sketch(drawing), Sketch(shuffled))
 
@@ -82,7 +100,7 @@ proof fn extremes_ignore_order(values: [Coordinate], shuffled: [Coordinate]) {
   claim least(values) == least(shuffled) and greatest(values) == greatest(shuffled)
 }
 
-pub proof fn sketch_ignores_size_and_position(move: Move, drawing: [Stroke], moved: [Stroke]) {
+proof fn sketch_ignores_size_and_position(move: Move, drawing: [Stroke], moved: [Stroke]) {
   require moves_drawing(move, drawing, moved)
   claim identical(Sketch(drawing), Sketch(moved))
 

@@ -5,6 +5,7 @@ import ./sketch { Sketch }
 
 // Each row of `relations` says how one shape stands to those before it.
 pub type Figure { pub readonly shapes: List<Shape>, relations: List<List<Relation>> }
+  claim @relations.size == @shapes.size and every i, row in @relations { row.size == i }
 
 pub fn Figure.new(sketch: Sketch) -> Figure {
   shapes = sketch.traces.map(recognize)

@@ -19,7 +19,9 @@ pub type Marking {
 }
 
 pub fn mark(original: Figure, drawn: Figure) -> Marking {
-  claim every mistake in result.mistakes { is_real(mistake, original, drawn, result.matching) }
+  claim every mistake: Mistake {
+    result.mistakes.has(mistake) == is_real(mistake, original, drawn, result.matching)
+  }
 
   mark_as_matched(original, drawn, best_matching(original, drawn, marks_to_spare(worth(original))))
 }
@@ -51,6 +53,11 @@ pub fn Marking.marks(self) -> Int { max(@out_of - @costs.sum(), 0) }
 pub fn Marking.pass_mark(self) -> Int { @out_of - marks_to_spare(@out_of) }
 
 pub fn Marking.grade(self) -> Grade {
+  claim (result == :distinction) == @mistakes.is_empty()
+  claim if @out_of > 0 and not @mistakes.is_empty() {
+    (result == :pass) == (@costs.sum() * 4 <= @out_of)
+  }
+
   if @mistakes.is_empty() { return :distinction }
   if @marks() >= @pass_mark() { :pass } else { :resit }
 }

@@ -13,32 +13,139 @@ pub type Mistake =
   | stray(drawn: Int)
 
 pub fn list_mistakes(original: Figure, drawn: Figure, matching: Matching) -> List<Mistake> {
-  // Nobody is blamed for something that they got right.
-  claim every mistake in result { is_real(mistake, original, drawn, matching) }
-
-  var mistakes = List<Mistake>(), pairs = List<Pair>()
-  for shape, partner in matching.partners {
-    if partner is some(found) {
-      pairs.push(Pair { original: shape, drawn: found })
-    } else {
-      mistakes.push(:missing(shape))
-    }
+  // Nobody is blamed for something that they got right, and nothing wrong is overlooked.
+  claim every mistake: Mistake {
+    result.has(mistake) == is_real(mistake, original, drawn, matching)
   }
 
-  for i, pair in pairs {
-    if original.shapes[pair.original].kind != drawn.shapes[pair.drawn].kind {
-      mistakes.push(:wrong_kind(pair))
+  pairs = pairs_in(matching)
+  missing_shapes(matching)
+    + wrong_kinds(original, drawn, pairs)
+    + wrong_relations(original, drawn, pairs)
+    + strays(drawn, matching)
+}
+
+fn pairs_in(matching: Matching) -> List<Pair> {
+  claim every pair: Pair { result.has(pair) == is_matched(pair, matching) }
+
+  var pairs = List<Pair>()
+  for original, partner in matching.partners {
+    invariant every pair: Pair {
+      pairs.has(pair) == (pair.original < original and is_matched(pair, matching))
     }
 
-    for other in pairs[..i] {
-      wanted = original.relation(pair.original, other.original)
-      found = drawn.relation(pair.drawn, other.drawn)
-      if wanted != found { mistakes.push(:wrong_relation(pair, other, wanted, found)) }
-    }
+    if partner is some(drawn) { pairs.push(Pair { original, drawn }) }
   }
 
-  for shape in 0..drawn.shapes.size {
-    if not matching.partners.has(shape) { mistakes.push(:stray(shape)) }
+  pairs
+}
+
+fn missing_shapes(matching: Matching) -> List<Mistake> {
+  claim every mistake: Mistake {
+    result.has(mistake)
+      == (mistake is :missing(shape) and matching.partners.get(shape) is some(none))
+  }
+
+  var mistakes = List<Mistake>()
+  for at, partner in matching.partners {
+    invariant every mistake: Mistake {
+      mistakes.has(mistake)
+        == (mistake is :missing(shape)
+          and shape < at
+          and matching.partners.get(shape) is some(none))
+    }
+
+    if partner is none { mistakes.push(:missing(at)) }
+  }
+
+  mistakes
+}
+
+fn strays(drawn: Figure, matching: Matching) -> List<Mistake> {
+  claim every mistake: Mistake {
+    result.has(mistake)
+      == (mistake is :stray(shape)
+        and 0 <= shape < drawn.shapes.size
+        and not matching.partners.has(shape))
+  }
+
+  var mistakes = List<Mistake>()
+  for at in 0..drawn.shapes.size {
+    invariant every mistake: Mistake {
+      mistakes.has(mistake)
+        == (mistake is :stray(shape) and 0 <= shape < at and not matching.partners.has(shape))
+    }
+
+    if not matching.partners.has(at) { mistakes.push(:stray(at)) }
+  }
+
+  mistakes
+}
+
+fn wrong_kinds(original: Figure, drawn: Figure, pairs: [Pair]) -> List<Mistake> {
+  claim every mistake: Mistake {
+    result.has(mistake)
+      == (mistake is :wrong_kind(pair) and pairs.has(pair) and differs(mistake, original, drawn))
+  }
+
+  wrong = pairs.filter(pair => original.shapes[pair.original].kind != drawn.shapes[pair.drawn].kind)
+  wrong.map(pair => Mistake.wrong_kind(pair))
+}
+
+fn wrong_relations(original: Figure, drawn: Figure, pairs: [Pair]) -> List<Mistake> {
+  claim every mistake: Mistake {
+    result.has(mistake)
+      == (mistake is :wrong_relation(a, b, _, _)
+        and pairs.has(a)
+        and pairs.has(b)
+        and differs(mistake, original, drawn))
+  }
+
+  var mistakes = List<Mistake>()
+  for at, pair in pairs {
+    invariant every mistake: Mistake {
+      mistakes.has(mistake)
+        == (mistake is :wrong_relation(a, b, _, _)
+          and pairs[..at].has(a)
+          and pairs.has(b)
+          and differs(mistake, original, drawn))
+    }
+
+    mistakes.append(wrong_relations_of(pair, original, drawn, pairs))
+  }
+
+  mistakes
+}
+
+fn wrong_relations_of(
+  pair: Pair,
+  original: Figure,
+  drawn: Figure,
+  others: [Pair],
+) -> List<Mistake> {
+  claim every mistake: Mistake {
+    result.has(mistake)
+      == (mistake is :wrong_relation(a, b, _, _)
+        and a == pair
+        and others.has(b)
+        and differs(mistake, original, drawn))
+  }
+
+  var mistakes = List<Mistake>()
+  for at, other in others {
+    invariant every mistake: Mistake {
+      mistakes.has(mistake)
+        == (mistake is :wrong_relation(a, b, _, _)
+          and a == pair
+          and others[..at].has(b)
+          and differs(mistake, original, drawn))
+    }
+
+    // Each two shapes are compared once.
+    if other.original >= pair.original { continue }
+    wanted = original.relation(pair.original, other.original)
+    found = drawn.relation(pair.drawn, other.drawn)
+    if wanted != found { mistakes.push(:wrong_relation(pair, other, wanted, found)) }
   }
 
   mistakes
@@ -48,13 +155,22 @@ pub spec fn is_real(mistake: Mistake, original: Figure, drawn: Figure, matching:
   match mistake {
     :missing(shape) => matching.partners.get(shape) is some(none)
     :stray(shape) => 0 <= shape < drawn.shapes.size and not matching.partners.has(shape)
-    :wrong_kind(pair) => is_matched(pair, matching)
-      and original.shapes.get(pair.original)?.kind != drawn.shapes.get(pair.drawn)?.kind
-    :wrong_relation(first, second, wanted, found) => is_matched(first, matching)
+    :wrong_kind(pair) => is_matched(pair, matching) and differs(mistake, original, drawn)
+    :wrong_relation(first, second, _, _) => is_matched(first, matching)
       and is_matched(second, matching)
+      and differs(mistake, original, drawn)
+  }
+}
+
+spec fn differs(mistake: Mistake, original: Figure, drawn: Figure) -> Bool {
+  match mistake {
+    :wrong_kind(pair) =>
+      original.shapes.get(pair.original)?.kind != drawn.shapes.get(pair.drawn)?.kind
+    :wrong_relation(first, second, wanted, found) => first.original > second.original
       and wanted == original.relation(first.original, second.original)
       and found == drawn.relation(first.drawn, second.drawn)
       and wanted != found
+    else => false
   }
 }
 
