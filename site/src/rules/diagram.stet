@@ -129,11 +129,7 @@ fn disguises(other: Shape, shape: Shape) -> Bool {
 }
 
 fn look_like_one_line(first: Shape, second: Shape) -> Bool {
-  ends_of(first).any(end => ends_of(second).any(other => end.distance(other) < 60.0))
-}
-
-fn ends_of(shape: Shape) -> List<Point> {
-  if shape.kind == :ring { [] } else { [shape.outline[0], shape.outline[outline_steps]] }
+  first.ends().any(end => second.ends().any(other => end.distance(other) < 60.0))
 }
 
 fn centered(shapes: [Shape]) -> List<Stroke> {

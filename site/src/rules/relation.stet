@@ -12,6 +12,8 @@ pub type Relation =
   | encloses
   | touches_enclosed
 
+pub fn Relation.is_touch(self) -> Bool { self is :touches | :touches_inside | :touches_enclosed }
+
 // The same fact, from the other shape's side.
 pub table converse(relation: Relation) -> Relation {
   :apart            => :apart
@@ -33,7 +35,7 @@ pub type Meeting {
   // The relation that they'd have if they didn't meet.
   nesting: Relation,
   // A gap or an overshoot smaller than this is only an unsteady hand.
-  slack: F64,
+  pub readonly slack: F64,
 }
 
 pub fn Meeting.new(first: Shape, second: Shape) -> Meeting {

@@ -11,6 +11,14 @@ pub type Kind = ring | bar | hook | smudge
 // A ring's outline ends where it began.
 pub data Shape { kind: Kind, outline: List<Point> } where outline.size > 0
 
+pub fn Shape.ends(self) -> List<Point> {
+  if @kind == :ring { [] } else { [@outline[0], @outline[@outline.size - 1]] }
+}
+
+pub fn Shape.moved(self, move: fn(Point) -> Point) -> Shape {
+  Shape { kind: @kind, outline: @outline.map(point => move(point)) }
+}
+
 pub const outline_steps = 40
 
 // The widest gap that a ring may be left with, as a share of its girth.

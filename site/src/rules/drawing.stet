@@ -1,0 +1,55 @@
+// Strokes on the slate, together with the figure that the examiner sees in them.
+import ./figure { Figure }
+import ./geometry { Point }
+import ./relation { Meeting }
+import ./shape { Kind, Shape }
+import ./sketch { Sketch, frame_of, traces_of }
+import ./stroke { Stroke, slate_size }
+
+pub type Drawing {
+  pub readonly strokes: List<Stroke>,
+  pub readonly figure: Figure,
+  // The figure's shapes, put back where they were drawn.
+  pub readonly shapes: List<Shape>,
+  // For each shape, the position of the stroke that it came from.
+  pub readonly sources: List<Int>,
+}
+  // What gets marked has no order, size or position left in it.
+  claim identical(@figure, Figure(Sketch(@strokes)))
+
+pub fn Drawing.new(strokes: [Stroke]) -> Drawing {
+  figure = Figure(Sketch(strokes))
+  frame = frame_of(strokes)
+  corner = Point(F64(frame.left), F64(frame.top))
+  scale = F64(frame.span()) / F64(slate_size)
+  shapes = figure.shapes.map(shape => shape.moved(point => point.times(scale).plus(corner)))
+  Drawing { strokes, figure, shapes, sources: traces_of(strokes).sorted_indexes((a, b) => a < b) }
+}
+
+pub fn Drawing.kind(self, shape: Int) -> Kind { @shapes[shape].kind }
+
+pub fn Drawing.meeting(self, first: Int, second: Int) -> Meeting {
+  Meeting(@shapes[first], @shapes[second])
+}
+
+// The places where shapes are taken to touch.
+pub fn Drawing.touch_points(self) -> List<Point> {
+  var points = List<Point>()
+  for first, shape in @shapes {
+    for second, other in @shapes[..first] {
+      if @figure.relation(first, second).is_touch() {
+        points.append(where_they_touch(shape, other))
+      }
+    }
+  }
+
+  points
+}
+
+// That's usually one place, but a bar across a ring touches it at both ends.
+fn where_they_touch(first: Shape, second: Shape) -> List<Point> {
+  meeting = Meeting(first, second)
+  ends = first.ends().filter(end => end.distance_from(second.outline) <= meeting.slack)
+    + second.ends().filter(end => end.distance_from(first.outline) <= meeting.slack)
+  [meeting.place()] + ends.filter(end => end.distance(meeting.place()) > meeting.slack * 4.0)
+}
