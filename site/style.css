@@ -8,6 +8,9 @@
   --font-size: 16px;
   --gold: #f0c274;
   --night: #150f1c;
+  --ink: #2e2216;
+  --red-ink: #a8281c;
+  --rule: #b79e6e;
 }
 
 body {
@@ -16,10 +19,11 @@ body {
 
 /* The slate is as large as the window allows, and the other columns are measured by it. */
 .hall {
-  --slate: clamp(400px, min(43vw, 100dvh - 200px), 820px);
+  --slate: clamp(400px, min(42vw, 100dvh - 200px), 820px);
   width: fit-content;
   margin: 0 auto;
   padding: 0 16px 40px;
+  background: none;
 }
 
 .hall > header {
@@ -63,3 +67,46 @@ h1 {
   padding-inline: 16px;
   font-size: 1.05rem;
 }
+
+/* The sheet of parchment, which holds the briefing, the readings and then the report. */
+.exam-sheet {
+  grid-area: sheet;
+  display: flex;
+  flex-direction: column;
+  gap: 10px;
+  contain: size;
+  overflow-y: auto;
+  padding: 20px 18px;
+  border-radius: 4px;
+  background: radial-gradient(ellipse at 40% 30%, #f7edd5, #e9d8b2);
+  box-shadow: inset 0 0 30px #a9834540, 0 12px 32px #0008;
+  color: var(--ink);
+  line-height: 1.35;
+}
+
+.exam-sheet :is(h2, p, ol, ul) { margin: 0 }
+.exam-sheet h2 { font-size: 1.4rem; font-variant: small-caps }
+.aside { color: #65523a; font-style: italic }
+.red-ink { color: var(--red-ink) }
+
+.steps {
+  display: grid;
+  gap: 14px;
+  padding: 16px 0 16px 22px;
+  border-block: 3px double var(--rule);
+  font-size: 1.08rem;
+}
+
+.entries { padding: 0; outline: none; list-style: none }
+.entries > li { margin: 0; border-top: 1px solid var(--rule) }
+
+.readings li { display: flex; gap: 4px; align-items: center; padding: 8px 0 }
+.readings p { flex: 1; padding-left: 4px }
+.readings button { border-color: var(--rule); background: none; box-shadow: none }
+.readings button:hover { background: #fff8 }
+.readings button[aria-pressed="true"] { background: var(--red-ink); color: white }
+
+.swatch { align-self: stretch; width: 5px; border-radius: 3px; background: #8d8796 }
+.swatch[data-kind="ring"] { background: #5b9fd6 }
+.swatch[data-kind="bar"] { background: #d6a621 }
+.swatch[data-kind="hook"] { background: #4fae6b }

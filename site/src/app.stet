@@ -1,5 +1,7 @@
 import ./exam
+import ./views/briefing { Briefing }
 import ./views/controls { Controls }
+import ./views/readings { Readings }
 import ./views/slate { Slate }
 
 view Page() {
@@ -8,6 +10,12 @@ view Page() {
     <main class="desk" data-phase={exam.phase.name}>
       <Slate/>
       <Controls/>
+      <section class="exam-sheet light">
+        match exam.phase {
+          :waiting | :studying => <Briefing/>
+          :drawing => <Readings/>
+        }
+      </section>
     </main>
   </div>
 }

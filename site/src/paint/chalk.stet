@@ -4,7 +4,8 @@ import random
 import ../rules/drawing { Drawing }
 import ../rules/geometry { Point, in_even_steps, length_of, path_of }
 import ../rules/shape { Kind }
-import ./pen { Pen, dashed_line, disc, isolated, line }
+import ./labels { Label }
+import ./pen { Pen, dashed_line, disc, isolated, line, write }
 
 pub const white_chalk = "#f3efe4"
 pub const faint_chalk = "#a9b3b0"
@@ -18,9 +19,10 @@ pub table chalk_for(kind: Kind) -> Literal {
 
 pub fn chalk_line(pen: Pen, path: [Point], color: Str) {
   isolated(pen, () => {
-    pen.global_alpha = 0.07
+    strength = pen.global_alpha
+    pen.global_alpha = strength * 0.07
     line(pen, path, color, 22)
-    pen.global_alpha = 0.92
+    pen.global_alpha = strength
     line(pen, path, color, 8.5)
     roughen(pen, path)
   })
@@ -63,5 +65,18 @@ pub fn chalk_touches(pen: Pen, points: [Point]) {
 
 pub fn chalk_drawing(pen: Pen, drawing: Drawing) {
   for shape in 0..drawing.shapes.size { chalk_shape(pen, drawing, shape) }
-  chalk_touches(pen, drawing.touch_points())
+  chalk_touches(pen, drawing.touch_points)
+}
+
+// Draws each shape with its label, faintly if it's one that `is_faint` picks.
+pub fn chalk_labeled(pen: Pen, drawing: Drawing, labels: [Label], is_faint: fn(Int) -> Bool) {
+  for shape, label in labels {
+    isolated(pen, () => {
+      if is_faint(shape) { pen.global_alpha = 0.25 }
+      chalk_shape(pen, drawing, shape)
+      write(pen, label.words, label.center, 34, chalk_for(drawing.kind(shape)))
+    })
+  }
+
+  chalk_touches(pen, drawing.touch_points)
 }

@@ -13,6 +13,7 @@ pub type Drawing {
   pub readonly shapes: List<Shape>,
   // For each shape, the position of the stroke that it came from.
   pub readonly sources: List<Int>,
+  pub readonly touch_points: List<Point>,
 }
   // What gets marked has no order, size or position left in it.
   claim identical(@figure, Figure(Sketch(@strokes)))
@@ -23,7 +24,8 @@ pub fn Drawing.new(strokes: [Stroke]) -> Drawing {
   corner = Point(F64(frame.left), F64(frame.top))
   scale = F64(frame.span()) / F64(slate_size)
   shapes = figure.shapes.map(shape => shape.moved(point => point.times(scale).plus(corner)))
-  Drawing { strokes, figure, shapes, sources: traces_of(strokes).sorted_indexes((a, b) => a < b) }
+  sources = traces_of(strokes).sorted_indexes((a, b) => a < b)
+  Drawing { touch_points: touch_points_of(shapes, figure), strokes, figure, shapes, sources }
 }
 
 pub fn Drawing.kind(self, shape: Int) -> Kind { @shapes[shape].kind }
@@ -32,14 +34,12 @@ pub fn Drawing.meeting(self, first: Int, second: Int) -> Meeting {
   Meeting(@shapes[first], @shapes[second])
 }
 
-// The places where shapes are taken to touch.
-pub fn Drawing.touch_points(self) -> List<Point> {
+fn touch_points_of(shapes: [Shape], figure: Figure) -> List<Point> {
   var points = List<Point>()
-  for first, shape in @shapes {
-    for second, other in @shapes[..first] {
-      if @figure.relation(first, second).is_touch() {
-        points.append(where_they_touch(shape, other))
-      }
+  for first, shape in shapes {
+    for second, other in shapes[..first] {
+      if shape.kind == :smudge or other.kind == :smudge { continue }
+      if figure.relation(first, second).is_touch() { points.append(where_they_touch(shape, other)) }
     }
   }
 

@@ -17,6 +17,11 @@ canvas {
   user-select: none;
 }
 
+.drawable {
+  cursor: crosshair;
+  touch-action: none;
+}
+
 .fuse {
   position: absolute;
   inset: auto auto 0 0;

@@ -1,0 +1,95 @@
+import test_tabs { BrowserTab, css, role, wait }
+import ./player {
+  draw, has_chalk, open_exam, rough_bar, rough_hook, rough_ring, slate, start_drawing,
+}
+import ./rules/hands { bar, through }
+
+with test_tabs
+
+fn readings(tab: BrowserTab) -> List<Text> { tab.texts(css(".readings p")) }
+
+test "each stroke is chalked and named, with its links" {
+  tab = start_drawing()
+  draw(tab, [
+    rough_hook,
+    rough_ring,
+    rough_bar,
+    through([(700, 700), (750, 900), (800, 700), (850, 900)]),
+  ])
+  expect readings(tab) == [
+    "Hook A crosses ring B",
+    "Ring B crosses hook A, encloses and touches bar C",
+    "Bar C touches ring B from inside",
+    "Smudge D isn’t a ring, a bar or a hook",
+  ]
+  expect tab.is_visible("You’ve drawn 4. The diagram had 3 shapes.")
+  expect has_chalk(tab, 400, 700) and not has_chalk(tab, 900, 200)
+}
+
+test "a stroke that's redone keeps its letter, and Undo brings the old one back" {
+  tab = start_drawing()
+  draw(tab, [bar(800, 200, 800, 600), rough_ring])
+  tab.click("Redo bar A")
+  expect readings(tab)[0] == "Bar A will be replaced by your next stroke"
+  draw(tab, [rough_hook])
+  expect readings(tab) == ["Hook A crosses ring B", "Ring B crosses hook A"]
+  expect not has_chalk(tab, 800, 300)
+  tab.click("Undo")
+  expect readings(tab) == ["Bar A stands alone", "Ring B stands alone"] and has_chalk(tab, 800, 300)
+}
+
+test "a redo is called off by pressing it again, or by any other change" {
+  tab = start_drawing()
+  draw(tab, [bar(100, 100, 100, 300), bar(900, 100, 900, 300)])
+  tab.click("Redo bar B")
+  (button, left) = each(("Redo bar B", 2), ("Rub out bar A", 1), ("Undo", 1), ("Wipe", 0))
+  tab.click(button)
+  draw(tab, [rough_hook])
+  expect readings(tab).size == left + 1
+}
+
+test "rubbing out and wiping can be undone" {
+  tab = start_drawing()
+  expect tab.is_disabled("Undo") and tab.is_disabled("Wipe")
+  draw(tab, [rough_hook, rough_bar])
+  tab.click("Rub out hook A")
+  expect readings(tab) == ["Bar A stands alone"]
+  tab.click("Wipe")
+  expect readings(tab) == []
+  tab.click("Undo")
+  tab.click("Undo")
+  expect readings(tab) == ["Hook A stands alone", "Bar B stands alone"]
+}
+
+test "the diagram can't be traced, and a tap leaves no mark" {
+  tab = open_exam()
+  tab.click("Show the diagram")
+  draw(tab, [rough_bar])
+  tab.click("I have it")
+  draw(tab, [bar(500, 500, 503, 502)])
+  expect readings(tab) == []
+}
+
+test "a second finger is ignored, and an interrupted stroke is dropped" {
+  tab = start_drawing()
+  tab.finger_down(slate, 50, 200)
+  tab.finger_down(slate, 400, 400, finger: 2)
+  tab.finger_move(slate, 300, 450, finger: 2)
+  tab.finger_up(finger: 2)
+  tab.finger_move(slate, 300, 200)
+  tab.finger_up()
+  tab.finger_down(slate, 100, 100)
+  tab.finger_move(slate, 100, 400)
+  expect tab.color_at(slate, 100, 350).a > 0
+  tab.cancel_touch()
+  expect readings(tab) == ["Bar A stands alone"] and tab.color_at(slate, 100, 350).a == 0
+}
+
+test "the chalk runs out after twelve strokes, but one can still be redone" {
+  tab = start_drawing()
+  draw(tab, List.filled_by(13, i => bar(50.0 + F64(i) * 70.0, 100, 50.0 + F64(i) * 70.0, 300)))
+  expect readings(tab).size == 12 and tab.is_visible(role(:alert))
+  tab.click("Redo bar L")
+  draw(tab, [rough_hook])
+  expect readings(tab).last() == "Hook L stands alone"
+}
