@@ -55,6 +55,7 @@ h1 {
 
 .controls {
   grid-area: controls;
+  outline: none;
   display: flex;
   flex-wrap: wrap;
   gap: 8px;

@@ -2,6 +2,7 @@ import ./exam
 import ./views/briefing { Briefing }
 import ./views/controls { Controls }
 import ./views/readings { Readings }
+import ./views/report { Report }
 import ./views/slate { Slate }
 
 view Page() {
@@ -14,6 +15,7 @@ view Page() {
         match exam.phase {
           :waiting | :studying => <Briefing/>
           :drawing => <Readings/>
+          :summoned => if exam.verdict is some(verdict) { <Report verdict={verdict}/> }
         }
       </section>
     </main>

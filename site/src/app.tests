@@ -25,3 +25,9 @@ test "the clock stops while the tab is hidden" {
   tab.click("I have it")
   expect not has_chalk(tab, 880, 480)
 }
+
+test "a double click doesn't hide the diagram as soon as it's shown" {
+  tab = open_exam()
+  tab.double_click("Show the diagram")
+  expect tab.texts(role(:timer)) == ["5"]
+}

@@ -72,6 +72,11 @@ pub fn undo_last() {
   @history.undo(edit @strokes)
 }
 
+pub fn start_afresh() {
+  wipe()
+  @history.clear()
+}
+
 // Gives up a stroke that's half drawn, and any plan to redo one.
 pub fn put_down_chalk() {
   @gesture = none

@@ -1,17 +1,28 @@
 // Who is being examined, and how far the exam has got.
 import router
+import ./chalking
 import ./rules/diagram { invent }
 import ./rules/drawing { Drawing }
 import ./rules/paper { Candidate, Paper, candidate_count }
+import ./rules/verdict { Note, Verdict }
 
-pub type Phase = waiting | studying | drawing
+pub type Phase = waiting | studying | drawing | summoned
 
 const tick = 100ms
+const time_to_arrive = 1400ms
 
 pub var paper = Paper.from_name(router.query("paper") else "") else Paper.imp
 pub var candidate = linked_candidate() else any_candidate()
 pub var phase = Phase.waiting
 pub var time_left = 0s
+pub var verdict: Verdict? = none
+
+// The verdict's notes are revealed one at a time, and these are the ones that have been so far.
+pub var notes: List<Note> = []
+pub var is_all_told = false
+
+// The number of the note that the player is pointing at.
+pub var spotlight: Int? = none
 
 pub live original = Drawing(invent(@paper, @candidate))
 pub live study_time = 1s * @paper.study_seconds
@@ -36,4 +47,46 @@ task count_down {
   }
 
   hide_diagram()
+}
+
+pub fn summon() {
+  if @phase != :drawing or chalking.is_blank { return }
+  chalking.put_down_chalk()
+  @verdict = Verdict(@original, chalking.drawing)
+  @phase = :summoned
+}
+
+task break_the_news {
+  run while @phase == :summoned
+
+  all_notes = copy @verdict?.notes else return
+  await sleep(time_to_arrive)
+  for note in all_notes {
+    @notes.push(note)
+    await sleep(min(600ms, 3s / all_notes.size))
+  }
+
+  @is_all_told = true
+}
+
+pub fn shine_on(number: Int?) { @spotlight = number }
+
+pub fn try_again() {
+  clear_desk()
+  show_diagram()
+}
+
+pub fn call_next_candidate(chosen: Paper) {
+  clear_desk()
+  @paper = chosen
+  @candidate = any_candidate()
+}
+
+fn clear_desk() {
+  chalking.start_afresh()
+  @phase = :waiting
+  @verdict = none
+  @notes = []
+  @is_all_told = false
+  @spotlight = none
 }

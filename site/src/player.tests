@@ -1,5 +1,5 @@
 // What page tests do as a player, and how they look at the slate.
-import test_tabs { BrowserTab, TestColor, css, open_blank_tab }
+import test_tabs { BrowserTab, TestColor, becomes_true, css, open_blank_tab }
 import ./rules/hands { bar, through }
 import ./rules/stroke { Stroke }
 
@@ -49,4 +49,9 @@ pub fn draw(tab: BrowserTab, strokes: [Stroke]) {
 
     tab.pointer_up()
   }
+}
+
+pub fn summon(tab: BrowserTab) {
+  tab.click("Summon")
+  expect becomes_true(5s, () => tab.is_visible("Try again"))
 }

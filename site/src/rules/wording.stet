@@ -1,7 +1,8 @@
 // Puts what the examiner sees into words.
 import ./drawing { Drawing }
-import ./relation { Relation }
+import ./relation { Relation, converse }
 import ./shape { Kind }
+import ./verdict { Note }
 
 // How one stroke was understood.
 pub data Reading { shape: Int, kind: Kind, name: Text, links: Text }
@@ -43,6 +44,50 @@ fn fact(relation: Relation, other: Str) -> Text {
     :encloses => "encloses {other}"
     :touches_enclosed => "encloses and touches {other}"
   }
+}
+
+const apologies: List<Text> = [
+  "Forgive me, but",
+  "If I may,",
+  "I hate to mention it, but",
+  "It’s easily done, but",
+  "I’m afraid",
+]
+
+// What the demon says about a mistake.
+pub fn remark_on(note: Note, original: Drawing, attempt: Drawing) -> Text {
+  complaint = match note.mistake {
+    :missing(shape) => "a {original.kind(shape).name} is missing, along with its links"
+    :stray(shape) if attempt.kind(shape) == :smudge => "I can’t make out {name_of(attempt, shape)}"
+    :stray(shape) => "{name_of(attempt, shape)} matches nothing in the diagram"
+    :wrong_kind(pair) =>
+      "{name_of(attempt, pair.drawn)} should be a {original.kind(pair.original).name}"
+    :wrong_relation(first, second, wanted, found) =>
+      mix_up(attempt, first.drawn, second.drawn, wanted, found)
+  }
+
+  "{apologies[(note.number - 1) % apologies.size]} {complaint}."
+}
+
+fn mix_up(attempt: Drawing, first: Int, second: Int, wanted: Relation, found: Relation) -> Text {
+  // It's more natural to say that a bar crosses a ring than the other way round.
+  if attempt.kind(first) == :ring and attempt.kind(second) != :ring {
+    return mix_up(attempt, second, first, converse(wanted), converse(found))
+  }
+
+  side = if wanted == :touches and attempt.kind(second) == :ring { " from outside" } else { "" }
+  as_drawn = fact(found, name_of(attempt, second))
+  "{name_of(attempt, first)} {as_drawn}, when it should {wish(wanted)}{side}"
+}
+
+table wish(relation: Relation) -> Str {
+  :apart            => "keep clear of it"
+  :touches          => "just touch it"
+  :crosses          => "cross it"
+  :inside           => "float inside it"
+  :touches_inside   => "touch it from inside"
+  :encloses         => "enclose it without touching"
+  :touches_enclosed => "enclose and touch it"
 }
 
 pub fn capitalized(words: Str) -> Text { words.first_bytes(1).upper_ascii() + words[1..] }

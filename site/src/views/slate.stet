@@ -15,13 +15,14 @@ live description = match exam.phase {
   :waiting => "A lesson on rings, bars and hooks, which can touch, cross or be inside one another"
   :studying => "The diagram to remember"
   :drawing => "The slate to draw on"
+  :summoned => "Your drawing, as the candidate has marked it"
 }
 
 fn paint(pen: Pen) {
   match exam.phase {
     :waiting => paint_lesson(pen)
     :studying => chalk_drawing(pen, exam.original)
-    :drawing => paint_attempt(pen)
+    :drawing | :summoned => paint_attempt(pen)
   }
 }
 
