@@ -23,8 +23,10 @@ pub var is_all_told = false
 
 // The number of the note that the player is pointing at.
 pub var spotlight: Int? = none
+pub var shows_original = false
 
 pub live original = Drawing(invent(@paper, @candidate))
+pub live spotlit_mistake = @notes.first_where(note => note.number == @spotlight)?.mistake
 pub live study_time = 1s * @paper.study_seconds
 
 fn linked_candidate() -> Candidate? { Candidate.of(try (try router.query("candidate")).to_int()) }
@@ -71,6 +73,8 @@ task break_the_news {
 
 pub fn shine_on(number: Int?) { @spotlight = number }
 
+pub fn toggle_original() { @shows_original = not @shows_original }
+
 pub fn try_again() {
   clear_desk()
   show_diagram()
@@ -89,4 +93,5 @@ fn clear_desk() {
   @notes = []
   @is_all_told = false
   @spotlight = none
+  @shows_original = false
 }

@@ -1,6 +1,6 @@
 // What page tests do as a player, and how they look at the slate.
 import test_tabs { BrowserTab, TestColor, becomes_true, css, open_blank_tab }
-import ./rules/hands { bar, through }
+import ./rules/hands { bar, octagon, through }
 import ./rules/stroke { Stroke }
 
 pub const slate = css("#slate")
@@ -24,11 +24,7 @@ pub fn color_on_slate(tab: BrowserTab, x: F64, y: F64) -> TestColor {
 pub fn has_chalk(tab: BrowserTab, x: F64, y: F64) -> Bool { color_on_slate(tab, x, y).a > 0 }
 
 // A rough copy of that diagram, which is smaller than the original and off to one side.
-pub const rough_ring = through([
-  (600, 400), (540, 540), (400, 600), (260, 540), (200, 400), (260, 260), (400, 200), (540, 260),
-  (598, 390),
-])
-
+pub const rough_ring = octagon(400, 400, 200)
 pub const rough_bar = bar(205, 400, 605, 405)
 pub const rough_hook = through([(400, 500), (400, 800), (350, 850), (300, 790)])
 

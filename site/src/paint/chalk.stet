@@ -17,13 +17,13 @@ pub table chalk_for(kind: Kind) -> Literal {
   :smudge => "#b3aebb"
 }
 
-pub fn chalk_line(pen: Pen, path: [Point], color: Str) {
+pub fn chalk_line(pen: Pen, path: [Point], color: Str, width: F64 = 8.5) {
   isolated(pen, () => {
     strength = pen.global_alpha
     pen.global_alpha = strength * 0.07
-    line(pen, path, color, 22)
+    line(pen, path, color, width * 2.6)
     pen.global_alpha = strength
-    line(pen, path, color, 8.5)
+    line(pen, path, color, width)
     roughen(pen, path)
   })
 }

@@ -11,10 +11,13 @@ pub fn Clutter.new(drawing: Drawing) -> Clutter {
   Clutter { points: drawing.shapes.flat_map(shape => shape.outline) }
 }
 
-// Chooses the middle of a label beside one of the anchors, and keeps later labels away from it.
-pub fn Clutter.place(edit self, anchors: [Point], half_width: F64, gap: F64 = 38.0) -> Point {
+pub fn Clutter.add(edit self, points: [Point]) { @points.extend(points) }
+
+// Chooses the middle of a label somewhere beside a path, and keeps later labels away from it.
+pub fn Clutter.place(edit self, path: [Point], half_width: F64, gap: F64 = 38.0) -> Point {
   var places = List<Point>()
-  for anchor in anchors {
+  for part in 0..10 {
+    anchor = path[part * path.size / 10]
     for eighth in 0..8 {
       heading = F64(eighth) * tau / 8.0
       x = anchor.x + heading.cos() * (half_width + gap - 12.0)
@@ -23,7 +26,7 @@ pub fn Clutter.place(edit self, anchors: [Point], half_width: F64, gap: F64 = 38
     }
   }
 
-  best = places.max_by(place => @room_at(place, half_width)) else panic("a label needs an anchor")
+  best = places.max_by(place => @room_at(place, half_width)) else panic("there are always places")
   for side in [-1.0, -0.5, 0.0, 0.5, 1.0] {
     for edge in [-18.0, 18.0] { @points.push(best.plus(Point(side * half_width, edge))) }
   }
@@ -48,8 +51,7 @@ pub fn Clutter.label(edit self, drawing: Drawing, name: fn(Int) -> Text) -> List
   var labels = List<Label>()
   for i, shape in drawing.shapes {
     words = name(i)
-    anchors = List.filled_by(8, eighth => shape.outline[eighth * shape.outline.size / 8])
-    labels.push(Label { center: @place(anchors, F64(words.size) * 7.5), words })
+    labels.push(Label { center: @place(shape.outline, F64(words.size) * 7.5), words })
   }
 
   labels

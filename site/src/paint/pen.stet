@@ -52,8 +52,8 @@ pub fn disc(pen: Pen, center: Point, radius: F64, color: Str) {
   oval(pen, center, radius, radius, color)
 }
 
-pub fn write(pen: Pen, words: Str, center: Point, size: F64, color: Str) {
-  pen.font = "italic {size}px {serif}"
+pub fn write(pen: Pen, words: Str, center: Point, size: F64, color: Str, style: Str = "italic") {
+  pen.font = "{style} {size}px {serif}"
   pen.fill_style = color
   pen.fill_text(words, center.x, center.y)
 }

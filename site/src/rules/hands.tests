@@ -9,6 +9,11 @@ pub fn ring(x: F64, y: F64, radius: F64) -> Stroke {
   stroke_along(stencil.ring(Point(x, y), radius).outline)
 }
 
+// A ring that takes a page test only eight moves of the pointer.
+pub fn octagon(x: F64, y: F64, radius: F64) -> Stroke {
+  stroke_along(List.filled_by(9, i => Point(x, y).step(F64(i) * tau / 8.0, radius)))
+}
+
 pub fn bar(x: F64, y: F64, to_x: F64, to_y: F64) -> Stroke { through([(x, y), (to_x, to_y)]) }
 
 pub fn hook(x: F64, y: F64, neck_x: F64, neck_y: F64) -> Stroke {

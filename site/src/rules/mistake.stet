@@ -12,6 +12,25 @@ pub type Mistake =
   | wrong_relation(first: Pair, second: Pair, wanted: Relation, found: Relation)
   | stray(drawn: Int)
 
+// The drawn shapes that a mistake is about.
+pub fn Mistake.drawn_shapes(self) -> List<Int> {
+  match self {
+    :missing(_) => []
+    :stray(shape) => [shape]
+    :wrong_kind(pair) => [pair.drawn]
+    :wrong_relation(first, second, _, _) => [first.drawn, second.drawn]
+  }
+}
+
+pub fn Mistake.original_shapes(self) -> List<Int> {
+  match self {
+    :missing(shape) => [shape]
+    :stray(_) => []
+    :wrong_kind(pair) => [pair.original]
+    :wrong_relation(first, second, _, _) => [first.original, second.original]
+  }
+}
+
 pub fn list_mistakes(original: Figure, drawn: Figure, matching: Matching) -> List<Mistake> {
   // Nobody is blamed for something that they got right, and nothing wrong is overlooked.
   claim every mistake: Mistake {

@@ -31,6 +31,9 @@ view DrawingControls() {
 // These wait for the grade, since what comes next depends on it.
 view ResultControls() {
   if not exam.is_all_told { return }
+  <button aria-pressed={exam.shows_original} on.click={exam.toggle_original()}>
+    <Icon name={icons.eye}/>"Original"
+  </button>
   <button on.click={exam.try_again()}><Icon name={icons.rotate_ccw}/>"Try again"</button>
   <button class="primary" on.click={exam.call_next_candidate(exam.paper)}>"Next candidate"</button>
 }

@@ -1,8 +1,18 @@
-import test_tabs { css, role, wait }
-import ../player { draw, has_chalk, rough_bar, rough_hook, rough_ring, start_drawing, summon }
-import ../rules/hands { bar, through }
+import test_tabs { BrowserTab, css, role, wait }
+import ../player {
+  color_on_slate, draw, has_chalk, rough_bar, rough_hook, rough_ring, start_drawing, summon,
+}
+import ../rules/hands { bar, octagon, through }
 
 with test_tabs
+
+// Chalk is speckled and some lines are dotted, so this looks along a short stretch.
+fn is_red_along(tab: BrowserTab, x: F64, y: F64) -> Bool {
+  [-8.0, -4.0, 0.0, 4.0, 8.0, 12.0].any(offset => {
+    color = color_on_slate(tab, x + offset, y)
+    color.a > 100 and color.r > color.g + 60
+  })
+}
 
 test "a rough but true copy gets a distinction" {
   tab = start_drawing()
@@ -50,4 +60,41 @@ test "trying again shows the same diagram, and then a clean slate" {
   draw(tab, [rough_ring, rough_bar])
   summon(tab)
   expect tab.texts(css(".note strong")) == ["A hole"]
+}
+
+test "the demon crosses out a stray, and bridges a gap that should be a crossing" {
+  tab = start_drawing()
+  short_hook = through([(400, 720), (400, 900), (350, 950), (300, 890)])
+  draw(tab, [rough_ring, rough_bar, short_hook, bar(850, 200, 850, 600)])
+  expect not is_red_along(tab, 865, 413) and not is_red_along(tab, 418, 720)
+  summon(tab)
+  expect is_red_along(tab, 865, 413) and is_red_along(tab, 418, 720)
+}
+
+test "the demon dots in a missing shape at the size and place of the drawing" {
+  tab = start_drawing()
+
+  // These are the original's ring and hook at half size, so its bar belongs along y = 243.
+  draw(tab, [octagon(280, 243, 160), through([(218, 304), (118, 404), (85, 395), (87, 354)])])
+  summon(tab)
+  expect is_red_along(tab, 200, 243) and is_red_along(tab, 380, 243)
+}
+
+test "pointing at a note dims the shapes that it isn't about" {
+  tab = start_drawing()
+  draw(tab, [rough_ring, bar(100, 400, 700, 400), rough_hook])
+  summon(tab)
+  expect color_on_slate(tab, 400, 700).a > 100
+  tab.hover(css(".note"))
+  expect color_on_slate(tab, 400, 700).a < 100 and color_on_slate(tab, 400, 400).a > 100
+}
+
+test "the original can be compared with the drawing" {
+  tab = start_drawing()
+  draw(tab, [rough_hook])
+  summon(tab)
+  tab.click("Original")
+  expect has_chalk(tab, 559, 166) and not has_chalk(tab, 350, 850)
+  tab.click("Original")
+  expect has_chalk(tab, 350, 850)
 }

@@ -2,42 +2,17 @@
 import browser
 import ../chalking
 import ../exam
-import ../paint/chalk { chalk_drawing, chalk_labeled, chalk_line, faint_chalk, white_chalk }
-import ../paint/labels { labels_for }
-import ../paint/lesson { paint_lesson }
-import ../paint/pen { Pen, fresh_pen, write }
-import ../rules/geometry { Point, path_of }
+import ../paint/pen { fresh_pen }
+import ../rules/geometry { Point }
 import ../rules/stroke { Spot, slate_size }
-
-live labels = labels_for(chalking.drawing)
+import ./slate_picture { paint_slate }
 
 live description = match exam.phase {
   :waiting => "A lesson on rings, bars and hooks, which can touch, cross or be inside one another"
   :studying => "The diagram to remember"
   :drawing => "The slate to draw on"
+  :summoned if exam.shows_original => "The original diagram"
   :summoned => "Your drawing, as the candidate has marked it"
-}
-
-fn paint(pen: Pen) {
-  match exam.phase {
-    :waiting => paint_lesson(pen)
-    :studying => chalk_drawing(pen, exam.original)
-    :drawing | :summoned => paint_attempt(pen)
-  }
-}
-
-fn paint_attempt(pen: Pen) {
-  chalk_labeled(
-    pen,
-    chalking.drawing,
-    @labels,
-    shape => chalking.redoing == chalking.drawing.sources[shape],
-  )
-  if chalking.gesture is some(gesture) {
-    chalk_line(pen, path_of(gesture.stroke), white_chalk)
-  } else if chalking.is_blank {
-    write(pen, "Now draw it here, from memory", Point(500, 80), 44, faint_chalk)
-  }
 }
 
 fn spot_under(event: PointerEvent) -> Spot {
@@ -46,11 +21,17 @@ fn spot_under(event: PointerEvent) -> Spot {
 
 pub view Slate() {
   task repaint {
-    restart on exam.phase, chalking.drawing.strokes, chalking.gesture, chalking.redoing
+    restart on exam.phase,
+      chalking.drawing.strokes,
+      chalking.gesture,
+      chalking.redoing,
+      exam.notes.size,
+      exam.spotlight,
+      exam.shows_original
 
     await next_draw()
     canvas = document.element("canvas#slate")
-    if fresh_pen(canvas, F64(slate_size)) is some(pen) { paint(pen) }
+    if fresh_pen(canvas, F64(slate_size)) is some(pen) { paint_slate(pen) }
   }
 
   <div class="slate">
