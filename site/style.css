@@ -14,6 +14,7 @@
 }
 
 body {
+  min-height: 100dvh;
   background: radial-gradient(ellipse at 50% 0, #2d1d38, var(--night) 70%) no-repeat, var(--night);
 }
 
@@ -51,6 +52,16 @@ h1 {
     "speech controls sheet" minmax(96px, auto)
     / calc(var(--slate) * 2 / 3) var(--slate) clamp(290px, 23vw, 380px);
   gap: 16px;
+}
+
+#stage {
+  grid-area: chamber;
+  width: 100%;
+  height: 100%;
+  border-radius: 8px;
+  box-shadow: 0 0 0 1px #ffffff14, 0 12px 32px #0008;
+  object-fit: cover;
+  object-position: 50% 85%;
 }
 
 .controls {

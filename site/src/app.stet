@@ -4,11 +4,13 @@ import ./views/controls { Controls }
 import ./views/readings { Readings }
 import ./views/report { Report }
 import ./views/slate { Slate }
+import ./views/stage { Stage }
 
 view Page() {
   <div class="hall dark">
     <header><h1>"Summoning Circle Exam"</h1></header>
     <main class="desk" data-phase={exam.phase.name}>
+      <Stage/>
       <Slate/>
       <Controls/>
       <section class="exam-sheet light">

@@ -27,6 +27,7 @@ pub var shows_original = false
 
 pub live original = Drawing(invent(@paper, @candidate))
 pub live spotlit_mistake = @notes.first_where(note => note.number == @spotlight)?.mistake
+pub live grade = if @is_all_told { @verdict.map(told => told.marking.grade()) } else { none }
 pub live study_time = 1s * @paper.study_seconds
 
 fn linked_candidate() -> Candidate? { Candidate.of(try (try router.query("candidate")).to_int()) }
