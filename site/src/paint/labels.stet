@@ -4,44 +4,59 @@ import ../rules/drawing { Drawing }
 import ../rules/geometry { Point }
 import ../rules/wording { name_of }
 
-// Everything that a new label has to keep away from.
-pub type Clutter { points: List<Point> }
+const line_height = 50.0
 
-pub fn Clutter.new(drawing: Drawing) -> Clutter {
-  Clutter { points: drawing.shapes.flat_map(shape => shape.outline) }
+// More room than this isn't worth moving farther away for.
+const ample_room = 36.0
+
+// The middle of a line of writing, and how far it stands off from what it's about.
+data Berth { center: Point, half_width: F64, gap: F64 }
+
+fn Berth.overlaps(self, other: Berth) -> Bool {
+  offset = @center.minus(other.center)
+  offset.x.abs() < @half_width + other.half_width + 12.0 and offset.y.abs() < line_height
 }
 
-pub fn Clutter.add(edit self, points: [Point]) { @points.extend(points) }
+// Everything that a new label has to keep away from.
+pub type Clutter { chalk: List<Point>, taken: List<Berth> = [] }
 
-// Chooses the middle of a label somewhere beside a path, and keeps later labels away from it.
-pub fn Clutter.place(edit self, path: [Point], half_width: F64, gap: F64 = 38.0) -> Point {
-  var places = List<Point>()
-  for part in 0..10 {
-    anchor = path[part * path.size / 10]
+pub fn Clutter.new(drawing: Drawing) -> Clutter {
+  Clutter { chalk: drawing.shapes.flat_map(shape => shape.outline) }
+}
+
+pub fn Clutter.add(edit self, points: [Point]) { @chalk.extend(points) }
+
+// Chooses the middle of a label at one of these gaps from a path, and keeps later labels off it.
+pub fn Clutter.place(edit self, path: [Point], half_width: F64, gaps: [F64]) -> Point {
+  berths = gaps.flat_map(gap => berths_beside(path, half_width, gap))
+  best = berths.max_by(berth => @merit(berth)) else panic("a label needs at least one gap")
+  @taken.push(best)
+  best.center
+}
+
+fn berths_beside(path: [Point], half_width: F64, gap: F64) -> List<Berth> {
+  var berths = List<Berth>()
+  for part in 0..9 {
+    anchor = path[part * path.size / 9]
     for eighth in 0..8 {
       heading = F64(eighth) * tau / 8.0
       x = anchor.x + heading.cos() * (half_width + gap - 12.0)
       y = anchor.y + heading.sin() * gap
-      places.push(Point(x.clamp(half_width + 12.0, 988.0 - half_width), y.clamp(30, 970)))
+      center = Point(x.clamp(half_width + 12.0, 988.0 - half_width), y.clamp(30, 970))
+      berths.push(Berth { center, half_width, gap })
     }
   }
-
-  best = places.max_by(place => @room_at(place, half_width)) else panic("there are always places")
-  for side in [-1.0, -0.5, 0.0, 0.5, 1.0] {
-    for edge in [-18.0, 18.0] { @points.push(best.plus(Point(side * half_width, edge))) }
-  }
-
-  best
+  berths
 }
 
-fn Clutter.room_at(self, place: Point, half_width: F64) -> F64 {
-  var room = F64.infinity()
-  for point in @points {
-    room =
-      min(room, Point(max((point.x - place.x).abs() - half_width, 0.0), point.y - place.y).length())
+// Writing over chalk is untidy, but writing over other writing is far worse.
+fn Clutter.merit(self, berth: Berth) -> F64 {
+  var room = ample_room
+  for point in @chalk {
+    across = max((point.x - berth.center.x).abs() - berth.half_width, 0.0)
+    if across < room { room = min(room, Point(across, point.y - berth.center.y).length()) }
   }
-
-  room
+  room - berth.gap * 0.15 - F64(@taken.count(other => berth.overlaps(other))) * 1000.0
 }
 
 pub data Label { words: Text, center: Point }
@@ -51,7 +66,7 @@ pub fn Clutter.label(edit self, drawing: Drawing, name: fn(Int) -> Text) -> List
   var labels = List<Label>()
   for i, shape in drawing.shapes {
     words = name(i)
-    labels.push(Label { center: @place(shape.outline, F64(words.size) * 7.5), words })
+    labels.push(Label { center: @place(shape.outline, F64(words.size) * 7.5, [38.0]), words })
   }
 
   labels

@@ -9,9 +9,12 @@ import ../rules/verdict { Verdict }
 import ../rules/wording { name_of }
 import ./chalk { chalk_line }
 import ./labels { Clutter, Label }
-import ./pen { Pen, dashed_line, disc, write }
+import ./pen { Pen, dashed_line, disc, line, write }
 
 pub const red_chalk = "#ff7d6e"
+
+// With more corrections than this there's only room for their numbers.
+const most_with_words = 5
 
 // The lines of one correction, and a few words to write near one of the anchors.
 data Marks {
@@ -24,15 +27,20 @@ data Marks {
 pub type Correction { number: Int, marks: Marks, center: Point }
 
 pub fn plan_corrections(verdict: Verdict, original: Drawing, attempt: Drawing) -> List<Correction> {
-  all_marks =
+  var all_marks =
     verdict.notes.map(note => marks_for(note.mistake, verdict.marking.matching, original, attempt))
+  if all_marks.size > most_with_words {
+    for edit marks in all_marks { marks.words.clear() }
+  }
+
   var clutter = Clutter(attempt)
   _ = clutter.label(attempt, shape => name_of(attempt, shape))
   for marks in all_marks { clutter.add(marks.solid.flatten() + marks.dotted) }
 
   var corrections = List<Correction>()
   for i, marks in all_marks {
-    center = clutter.place(marks.anchors, half_width_of(marks.words) + 24.0, gap: 46.0)
+    center =
+      clutter.place(marks.anchors, half_width_of(marks.words) + 24.0, [44.0, 90.0, 150.0, 220.0])
     corrections.push(Correction { number: verdict.notes[i].number, marks, center })
   }
 
@@ -43,7 +51,21 @@ pub fn Correction.paint(self, pen: Pen) {
   for path in @marks.solid { chalk_line(pen, path, red_chalk, width: 6.0) }
   dashed_line(pen, @marks.dotted, red_chalk, 5)
   write(pen, @marks.words, @center.plus(Point(24, 0)), 34, red_chalk)
-  numeral(pen, @number, @center.minus(Point(half_width_of(@marks.words) + 8.0, 0)), 22)
+  @paint_leader(pen)
+  numeral(pen, @number, @numeral_place(), 21)
+}
+
+fn Correction.numeral_place(self) -> Point {
+  @center.minus(Point(half_width_of(@marks.words) * 1.1, 0))
+}
+
+// A thin line leads back from a number that had to stand far off.
+fn Correction.paint_leader(self, pen: Pen) {
+  target = @center.nearest_on(@marks.anchors)
+  start = target.nearest_on([@numeral_place(), @center.plus(Point(half_width_of(@marks.words), 0))])
+  if start.distance(target) > 60.0 {
+    line(pen, [start.step(start.heading(target), 24), target], red_chalk, 2)
+  }
 }
 
 pub fn numeral(pen: Pen, number: Int, center: Point, radius: F64) {
