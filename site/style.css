@@ -49,7 +49,7 @@ h1 {
   display: grid;
   grid-template:
     "chamber slate sheet" var(--slate)
-    "speech controls sheet" minmax(96px, auto)
+    "speech controls sheet" minmax(106px, auto)
     / calc(var(--slate) * 2 / 3) var(--slate) clamp(290px, 23vw, 380px);
   gap: 16px;
 }

@@ -4,6 +4,7 @@ import ./views/controls { Controls }
 import ./views/readings { Readings }
 import ./views/report { Report }
 import ./views/slate { Slate }
+import ./views/speech { Speech }
 import ./views/stage { Stage }
 
 view Page() {
@@ -11,6 +12,7 @@ view Page() {
     <header><h1>"Summoning Circle Exam"</h1></header>
     <main class="desk" data-phase={exam.phase.name}>
       <Stage/>
+      <Speech/>
       <Slate/>
       <Controls/>
       <section class="exam-sheet light">

@@ -31,3 +31,8 @@ test "a double click doesn't hide the diagram as soon as it's shown" {
   tab.double_click("Show the diagram")
   expect tab.texts(role(:timer)) == ["5"]
 }
+
+test "the candidate introduces themselves" {
+  tab = open_exam()
+  expect tab.is_visible("Agatha Gloomwick") and tab.has_text(css(".speech"), "So kind of you")
+}

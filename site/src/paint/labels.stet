@@ -46,6 +46,7 @@ fn berths_beside(path: [Point], half_width: F64, gap: F64) -> List<Berth> {
       berths.push(Berth { center, half_width, gap })
     }
   }
+
   berths
 }
 
@@ -54,8 +55,11 @@ fn Clutter.merit(self, berth: Berth) -> F64 {
   var room = ample_room
   for point in @chalk {
     across = max((point.x - berth.center.x).abs() - berth.half_width, 0.0)
-    if across < room { room = min(room, Point(across, point.y - berth.center.y).length()) }
+    if across < room {
+      room = min(room, Point(across, point.y - berth.center.y).length())
+    }
   }
+
   room - berth.gap * 0.15 - F64(@taken.count(other => berth.overlaps(other))) * 1000.0
 }
 

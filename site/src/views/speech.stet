@@ -1,0 +1,22 @@
+// What the candidate is saying.
+import ../exam
+import ../rules/manners { farewell, greeting, name_of }
+
+live words: Text = match exam.phase {
+  :waiting => greeting(exam.candidate)
+  :studying => "Do look closely. I’ll keep very quiet."
+  :drawing =>
+    "Take all the time you need. It doesn’t have to be neat, so long as the right things meet."
+  :summoned => if exam.grade is some(grade) {
+    farewell(exam.candidate, grade)
+  } else {
+    "Ah, here I am. One moment, while I count everything…"
+  }
+}
+
+pub view Speech() {
+  <div class="speech" aria-live="polite">
+    <strong>{name_of(exam.candidate)}</strong>
+    <q>{@words}</q>
+  </div>
+}
