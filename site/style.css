@@ -80,6 +80,10 @@ h1 {
   font-size: 1.05rem;
 }
 
+.controls button:not(.primary, .link) { border-color: transparent; background: #35264a }
+.controls button:not(.primary, .link):is(:enabled:hover, [aria-pressed="true"]) { background: #5a4280 }
+.controls .link { flex-basis: 100%; justify-content: center; min-height: 36px }
+
 /* The sheet of parchment, which holds the briefing, the readings and then the report. */
 .exam-sheet {
   grid-area: sheet;

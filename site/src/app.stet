@@ -1,6 +1,10 @@
+import widgets/dialog
+import widgets/toasts
 import ./exam
 import ./views/briefing { Briefing }
 import ./views/controls { Controls }
+import ./views/gallery { Gallery }
+import ./views/papers { Papers }
 import ./views/readings { Readings }
 import ./views/report { Report }
 import ./views/slate { Slate }
@@ -9,7 +13,7 @@ import ./views/stage { Stage }
 
 view Page() {
   <div class="hall dark">
-    <header><h1>"Summoning Circle Exam"</h1></header>
+    <header><h1>"Summoning Circle Exam"</h1><Papers/></header>
     <main class="desk" data-phase={exam.phase.name}>
       <Stage/>
       <Speech/>
@@ -23,5 +27,8 @@ view Page() {
         }
       </section>
     </main>
+    <Gallery/>
+    <dialog.ConfirmDialog/>
+    <toasts.ToastList/>
   </div>
 }

@@ -1,17 +1,24 @@
 // Who is being examined, and how far the exam has got.
 import router
+import storage
 import ./chalking
 import ./rules/diagram { invent }
 import ./rules/drawing { Drawing }
 import ./rules/paper { Candidate, Paper, candidate_count }
 import ./rules/verdict { Note, Verdict }
+import ./rules/yearbook { Portrait, Yearbook }
 
 pub type Phase = waiting | studying | drawing | summoned
 
 const tick = 100ms
 const time_to_arrive = 1400ms
 
-pub var paper = Paper.from_name(router.query("paper") else "") else Paper.imp
+live saved = storage.slot("yearbook", Yearbook {})
+var yearbook_before = Yearbook {}
+
+pub var paper =
+  Paper.from_name(router.query("paper") else "") else @saved.value.first_paper_to_pass()
+
 pub var candidate = linked_candidate() else any_candidate()
 pub var phase = Phase.waiting
 pub var time_left = 0s
@@ -29,6 +36,16 @@ pub live original = Drawing(invent(@paper, @candidate))
 pub live spotlit_mistake = @notes.first_where(note => note.number == @spotlight)?.mistake
 pub live grade = if @is_all_told { @verdict.map(told => told.marking.grade()) } else { none }
 pub live study_time = 1s * @paper.study_seconds
+
+// A result is saved at once, but doesn't show in the yearbook until the player has been told.
+pub live yearbook = if @phase == :summoned and not @is_all_told {
+  @yearbook_before
+} else {
+  @saved.value
+}
+
+// The paper to go on to, once this one has been passed.
+pub live next_paper = if @grade is some(:pass | :distinction) { @paper.next() } else { none }
 
 fn linked_candidate() -> Candidate? { Candidate.of(try (try router.query("candidate")).to_int()) }
 fn any_candidate() -> Candidate { Random.below(candidate_count) }
@@ -52,21 +69,25 @@ task count_down {
   hide_diagram()
 }
 
-pub fn summon() {
+pub fn hand_in() {
   if @phase != :drawing or chalking.is_blank { return }
   chalking.put_down_chalk()
-  @verdict = Verdict(@original, chalking.drawing)
+  outcome = Verdict(@original, chalking.drawing)
+  portrait = Portrait(@candidate, @paper, outcome)
+  @yearbook_before = @saved.value
+  @saved.change(it => it.add(portrait))
+  @verdict = outcome
   @phase = :summoned
 }
 
 task break_the_news {
   run while @phase == :summoned
 
-  all_notes = copy @verdict?.notes else return
+  outcome = copy @verdict else return
   await sleep(time_to_arrive)
-  for note in all_notes {
+  for note in outcome.notes {
     @notes.push(note)
-    await sleep(min(600ms, 3s / all_notes.size))
+    await sleep(min(600ms, 3s / outcome.notes.size))
   }
 
   @is_all_told = true
@@ -85,6 +106,7 @@ pub fn call_next_candidate(chosen: Paper) {
   clear_desk()
   @paper = chosen
   @candidate = any_candidate()
+  router.replace("?paper={@paper.name}&candidate={@candidate}")
 }
 
 fn clear_desk() {

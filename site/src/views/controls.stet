@@ -1,5 +1,7 @@
 // The buttons under the slate.
+import browser
 import icons { Icon }
+import widgets/toasts
 import ../chalking
 import ../exam
 
@@ -23,7 +25,7 @@ view DrawingControls() {
   <button disabled={chalking.is_blank} on.click={chalking.wipe()}>
     <Icon name={icons.eraser}/>"Wipe"
   </button>
-  <button class="primary" disabled={chalking.is_blank} on.click={exam.summon()}>
+  <button class="primary" disabled={chalking.is_blank} on.click={exam.hand_in()}>
     <Icon name={icons.flame}/>"Summon"
   </button>
 }
@@ -35,5 +37,18 @@ view ResultControls() {
     <Icon name={icons.eye}/>"Original"
   </button>
   <button on.click={exam.try_again()}><Icon name={icons.rotate_ccw}/>"Try again"</button>
-  <button class="primary" on.click={exam.call_next_candidate(exam.paper)}>"Next candidate"</button>
+  <button class="primary" on.click={exam.call_next_candidate(exam.next_paper else exam.paper)}>
+    if exam.next_paper is some(paper) { "On to {paper.title}" } else { "Next candidate" }
+  </button>
+  <button class="link" on.click={await copy_link()}>"Challenge a friend to this diagram"</button>
+}
+
+fn copy_link() {
+  page_address = window.location.origin + window.location.pathname
+  link = "{page_address}?paper={exam.paper.name}&candidate={exam.candidate}"
+  if await Clipboard.write(link) {
+    toasts.show("A link to this exam has been copied.", kind: :success)
+  } else {
+    toasts.show("Send them this link: {link}", duration: 30s)
+  }
 }

@@ -1,0 +1,83 @@
+import test_tabs { BrowserTab, css, role, wait }
+import ./player {
+  draw, has_chalk, open_exam, rough_bar, rough_hook, rough_ring, start_drawing, summon,
+}
+import ./rules/hands { bar }
+
+with test_tabs
+
+fn portraits(tab: BrowserTab) -> List<Text> { tab.texts(css(".yearbook li")) }
+
+test "a pass leads on to the next paper, and is remembered" {
+  tab = start_drawing()
+  draw(tab, [rough_ring, bar(100, 400, 700, 400), rough_hook])
+  summon(tab)
+  tab.click("On to Gremlin")
+  expect tab.is_visible("Paper 2: Gremlin") and tab.is_visible("4 shapes, shown for 7 seconds")
+  tab.visit("/")
+  expect tab.is_visible("Paper 2: Gremlin") and tab.count(role(:img, "passed")) == 1
+  expect portraits(tab) == ["Agatha Gloomwick Imp · Pass"]
+  expect tab.name_of(css(".yearbook canvas")) == "A demon with 1 deformity"
+}
+
+test "a resit stays on the same paper, with someone new" {
+  tab = start_drawing()
+  draw(tab, [rough_bar])
+  summon(tab)
+  tab.click("Challenge a friend to this diagram")
+  expect tab.copied() is some(link) and link.ends_with("/?paper=imp&candidate=1")
+  tab.click("Next candidate")
+  speaker = tab.texts(css(".speech strong"))
+  expect tab.is_visible("Paper 1: Imp") and speaker != ["Agatha Gloomwick"]
+  tab.reload()
+  expect tab.texts(css(".speech strong")) == speaker
+}
+
+test "changing papers asks before it throws a drawing away" {
+  tab = start_drawing()
+  draw(tab, [rough_hook])
+  tab.click("Fiend")
+  tab.click("Keep drawing")
+  expect has_chalk(tab, 400, 700)
+  tab.click("Fiend")
+  tab.click("Abandon it")
+  tab.click("Show the diagram")
+  tab.click("I have it")
+  expect tab.is_visible("You’ve drawn 0. The diagram had 5 shapes.")
+}
+
+test "changing papers while studying stops the clock" {
+  tab = open_exam()
+  tab.click("Show the diagram")
+  tab.click("Duke")
+  wait(6s)
+  expect tab.is_visible("Show the diagram")
+}
+
+test "leaving while the demon arrives keeps its result, and none of its notes" {
+  tab = start_drawing()
+  draw(tab, [rough_bar])
+  tab.click("Summon")
+  wait(1500ms)
+  expect tab.count(css(".note")) == 1 and portraits(tab) == []
+  tab.click("Duke")
+  wait(2s)
+  expect portraits(tab) == ["Agatha Gloomwick Imp · Resit"]
+  expect tab.name_of(css("#stage")) == "Two eyes wait in a dark doorway"
+}
+
+test "two tabs that summon together share one yearbook" {
+  (first, second) = (start_drawing(), start_drawing())
+  draw(first, [rough_bar])
+  draw(second, [rough_hook])
+  first.click("Summon")
+  summon(second)
+  expect portraits(first).size == 2 and portraits(second).size == 2
+}
+
+test "a yearbook that can't be read doesn't stop the exam" {
+  tab = open_exam()
+  tab.store(:local, "yearbook", `{"portraits": [{"candidate": -4}]}`)
+  tab.visit("/")
+  expect tab.is_visible("Paper 1: Imp") and portraits(tab) == []
+}
