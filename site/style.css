@@ -20,7 +20,8 @@ body {
 
 /* The slate is as large as the window allows, and the other columns are measured by it. */
 .hall {
-  --slate: clamp(400px, min(42vw, 100dvh - 200px), 820px);
+  --sheet: clamp(290px, 24vw, 400px);
+  --slate: clamp(370px, min((100vw - var(--sheet) - 88px) * 0.6, 100dvh - 210px), 820px);
   width: fit-content;
   margin: 0 auto;
   padding: 0 16px 40px;
@@ -50,7 +51,7 @@ h1 {
   grid-template:
     "chamber slate sheet" var(--slate)
     "speech controls sheet" minmax(106px, auto)
-    / calc(var(--slate) * 2 / 3) var(--slate) clamp(290px, 23vw, 380px);
+    / calc(var(--slate) * 2 / 3) var(--slate) var(--sheet);
   gap: 16px;
 }
 
@@ -62,6 +63,7 @@ h1 {
   box-shadow: 0 0 0 1px #ffffff14, 0 12px 32px #0008;
   object-fit: cover;
   object-position: 50% 85%;
+  scroll-margin-top: 100px;
 }
 
 .controls {
@@ -82,7 +84,7 @@ h1 {
 
 .controls button:not(.primary, .link) { border-color: transparent; background: #35264a }
 .controls button:not(.primary, .link):is(:enabled:hover, [aria-pressed="true"]) { background: #5a4280 }
-.controls .link { flex-basis: 100%; justify-content: center; min-height: 36px }
+.controls .link { flex-basis: 100%; min-height: 36px; text-align: center }
 
 /* The sheet of parchment, which holds the briefing, the readings and then the report. */
 .exam-sheet {
@@ -126,3 +128,40 @@ h1 {
 .swatch[data-kind="ring"] { background: #5b9fd6 }
 .swatch[data-kind="bar"] { background: #d6a621 }
 .swatch[data-kind="hook"] { background: #4fae6b }
+
+@media (width < 1000px) {
+  .hall { width: auto }
+  .exam-sheet { contain: none }
+  #stage { contain: size }
+
+  .desk {
+    grid-template:
+      "chamber slate"
+      "speech controls"
+      "sheet sheet"
+      / minmax(0, 2fr) min(58%, 100dvh - 24px);
+  }
+}
+
+/* On a phone the chamber is small until there's a demon in it. */
+@media (width < 620px) {
+  .hall { padding-inline: 10px }
+  .hall > header { gap: 2px; justify-content: center; padding: 10px 0 }
+  h1 { font-size: 1.45rem }
+
+  .desk {
+    grid-template:
+      "chamber speech" minmax(126px, auto)
+      "slate slate"
+      "controls controls"
+      "sheet sheet"
+      / 84px minmax(0, 1fr);
+    gap: 10px;
+  }
+
+  .desk[data-phase="summoned"] {
+    grid-template: "chamber" 110vw "speech" "sheet" "slate" "controls" / minmax(0, 1fr);
+  }
+
+  .controls button { padding-inline: 11px; font-size: 1rem }
+}

@@ -12,6 +12,14 @@ import ./views/speech { Speech }
 import ./views/stage { Stage }
 
 view Page() {
+  // On a small screen, the button that starts a phase may be far below what there is to see.
+  task follow_the_action {
+    restart on exam.phase
+
+    await next_draw()
+    Window.scroll_into_view(if exam.phase is :studying | :drawing { "slate" } else { "stage" })
+  }
+
   <div class="hall dark">
     <header><h1>"Summoning Circle Exam"</h1><Papers/></header>
     <main class="desk" data-phase={exam.phase.name}>

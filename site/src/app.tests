@@ -1,5 +1,5 @@
 import test_tabs { css, open_tab, role, wait }
-import ./player { color_on_slate, has_chalk, open_exam }
+import ./player { color_on_slate, draw, has_chalk, open_exam, rough_bar, slate, summon }
 
 with test_tabs
 
@@ -35,4 +35,19 @@ test "a double click doesn't hide the diagram as soon as it's shown" {
 test "the candidate introduces themselves" {
   tab = open_exam()
   expect tab.is_visible("Agatha Gloomwick") and tab.has_text(css(".speech"), "So kind of you")
+}
+
+test "on a phone the page fits, and the diagram is in view when it's shown again" {
+  tab = open_exam()
+  tab.resize(360, 640)
+  tab.click("Show the diagram")
+  tab.click("I have it")
+  draw(tab, [rough_bar])
+  expect not tab.overflows_horizontally(css("html"))
+  summon(tab)
+  expect not tab.overflows_horizontally(css("html"))
+  tab.click("Try again")
+  wait(1s)
+  box = tab.bounding_box(slate)
+  expect box.y >= 0.0 and box.y + box.height <= 640.0
 }

@@ -2,3 +2,8 @@
 button { flex: none; gap: 5px; padding-inline: 12px; color: #c9bdd8 }
 button[aria-pressed="true"] { background: #453160; color: white }
 span { color: var(--gold) }
+
+@media (width < 620px) {
+  .papers { flex-wrap: wrap; gap: 0; justify-content: center }
+  button { padding-inline: 7px; font-size: 0.9rem }
+}

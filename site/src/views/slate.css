@@ -14,6 +14,7 @@
 canvas {
   display: block;
   width: 100%;
+  scroll-margin: 12px;
   user-select: none;
 }
 

@@ -17,3 +17,7 @@
 
 strong { display: block; color: var(--gold); font-variant: small-caps; letter-spacing: 0.04em }
 q { font-style: italic }
+
+@media (width < 620px) {
+  .speech::before { display: none }
+}
