@@ -1,13 +1,14 @@
 // Plans the demon's corrections, and draws them in red chalk.
 import math { tau }
 import ../rules/drawing { Drawing }
-import ../rules/geometry { Point, center_of, in_even_steps, width_of }
+import ../rules/geometry { Point, in_even_steps }
 import ../rules/matching { Matching }
 import ../rules/mistake { Mistake }
 import ../rules/relation { Relation }
 import ../rules/verdict { Verdict }
 import ../rules/wording { name_of }
 import ./chalk { chalk_line }
+import ./ghost { where_it_belongs }
 import ./labels { Clutter, Label }
 import ./pen { Pen, dashed_line, disc, line, write }
 
@@ -127,24 +128,4 @@ fn loop_round(center: Point, radius: F64) -> List<Point> {
 
 fn cross_at(center: Point) -> List<List<Point>> {
   [0.7, 2.3].map(heading => [center.step(heading, 40), center.step(heading, -40)].list())
-}
-
-// Moves and resizes an original shape to suit those that the player did draw.
-fn where_it_belongs(
-  shape: Int,
-  matching: Matching,
-  original: Drawing,
-  attempt: Drawing,
-) -> List<Point> {
-  var shown = List<Point>(), copied = List<Point>()
-  for i, partner in matching.partners {
-    drawn = partner else continue
-    shown.extend(original.shapes[i].outline)
-    copied.extend(attempt.shapes[drawn].outline)
-  }
-
-  outline = original.shapes[shape].outline
-  if shown.is_empty() { return outline }
-  (from, to, scale) = (center_of(shown), center_of(copied), width_of(copied) / width_of(shown))
-  outline.map(point => Point.at(point.minus(from).times(scale).plus(to).nearest_spot()))
 }

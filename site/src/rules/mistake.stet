@@ -44,7 +44,7 @@ pub fn list_mistakes(original: Figure, drawn: Figure, matching: Matching) -> Lis
     + strays(drawn, matching)
 }
 
-fn pairs_in(matching: Matching) -> List<Pair> {
+pub fn pairs_in(matching: Matching) -> List<Pair> {
   claim every pair: Pair { result.has(pair) == is_matched(pair, matching) }
 
   var pairs = List<Pair>()
