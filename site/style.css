@@ -31,14 +31,14 @@ body {
 .hall > header {
   display: flex;
   flex-wrap: wrap;
-  gap: 8px 24px;
+  gap: 8px;
   align-items: center;
   justify-content: space-between;
   padding: 18px 0;
 }
 
 h1 {
-  margin: 0;
+  margin: 0 auto 0 0;
   color: var(--gold);
   font-size: 1.7rem;
   font-variant: small-caps;
@@ -147,7 +147,8 @@ h1 {
 @media (width < 620px) {
   .hall { padding-inline: 10px }
   .hall > header { gap: 2px; justify-content: center; padding: 10px 0 }
-  h1 { font-size: 1.45rem }
+  h1 { order: -1; font-size: 1.45rem }
+  .sound { order: -1 }
 
   .desk {
     grid-template:

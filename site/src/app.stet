@@ -1,6 +1,8 @@
+import icons { Icon }
 import widgets/dialog
 import widgets/toasts
 import ./exam
+import ./sound
 import ./views/briefing { Briefing }
 import ./views/controls { Controls }
 import ./views/gallery { Gallery }
@@ -21,7 +23,7 @@ view Page() {
   }
 
   <div class="hall dark">
-    <header><h1>"Summoning Circle Exam"</h1><Papers/></header>
+    <header><h1>"Summoning Circle Exam"</h1><Papers/><SoundSwitch/></header>
     <main class="desk" data-phase={exam.phase.name}>
       <Stage/>
       <Speech/>
@@ -39,4 +41,14 @@ view Page() {
     <dialog.ConfirmDialog/>
     <toasts.ToastList/>
   </div>
+}
+
+view SoundSwitch() {
+  <button
+    class="icon ghost sound"
+    aria-label={if sound.is_on { "Mute" } else { "Unmute" }}
+    on.click={sound.toggle()}
+  >
+    <Icon name={if sound.is_on { icons.volume_2 } else { icons.volume_x }}/>
+  </button>
 }

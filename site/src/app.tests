@@ -51,3 +51,10 @@ test "on a phone the page fits, and the diagram is in view when it's shown again
   box = tab.bounding_box(slate)
   expect box.y >= 0.0 and box.y + box.height <= 640.0
 }
+
+test "muting is remembered" {
+  tab = open_exam()
+  tab.click("Mute")
+  tab.reload()
+  expect tab.is_visible("Unmute")
+}

@@ -2,6 +2,7 @@
 import extra/undo
 import ./rules/drawing { Drawing }
 import ./rules/stroke { Frame, Spot, Stroke }
+import ./sound
 
 pub const max_strokes = 12
 
@@ -39,14 +40,16 @@ pub fn lift(pointer: Int) {
   finished = @gesture.take() else return
   if Frame.around(finished.stroke).span() < smallest_stroke { return }
 
+  position = @redoing else @strokes.size
   var changed = copy @strokes
-  if @redoing is some(position) {
+  if position < changed.size {
     changed[position] = finished.stroke
   } else {
     changed.push(finished.stroke)
   }
 
   change_to(changed)
+  if @drawing.sources.find(position) is some(shape) { sound.recognized(@drawing.kind(shape)) }
 }
 
 pub fn drop_gesture(pointer: Int) {

@@ -7,6 +7,7 @@ import ./rules/drawing { Drawing }
 import ./rules/paper { Candidate, Paper, candidate_count }
 import ./rules/verdict { Note, Verdict }
 import ./rules/yearbook { Portrait, Yearbook }
+import ./sound
 
 pub type Phase = waiting | studying | drawing | summoned
 
@@ -78,6 +79,7 @@ pub fn hand_in() {
   @saved.change(it => it.add(portrait))
   @verdict = outcome
   @phase = :summoned
+  sound.arrival()
 }
 
 task break_the_news {
@@ -87,10 +89,12 @@ task break_the_news {
   await sleep(time_to_arrive)
   for note in outcome.notes {
     @notes.push(note)
+    sound.sprout()
     await sleep(min(600ms, 3s / outcome.notes.size))
   }
 
   @is_all_told = true
+  sound.fanfare(outcome.marking.grade())
 }
 
 pub fn shine_on(number: Int?) { @spotlight = number }
