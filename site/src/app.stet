@@ -1,6 +1,8 @@
 import icons { Icon }
 import widgets/dialog
+import widgets/shortcuts
 import widgets/toasts
+import ./chalking
 import ./exam
 import ./sound
 import ./views/briefing { Briefing }
@@ -13,6 +15,24 @@ import ./views/slate { Slate }
 import ./views/speech { Speech }
 import ./views/stage { Stage }
 
+type Shortcut = undo | cancel
+
+const drawing_shortcuts = [
+  shortcuts.Command { id: Shortcut.undo, label: "Undo", keys: "mod+z" },
+  shortcuts.Command { id: Shortcut.cancel, label: "Give up this stroke", keys: "escape" },
+]
+
+var listener = shortcuts.Listener()
+
+fn hear_key(event: KeyEvent) {
+  if exam.phase != :drawing { return }
+  match @listener.press(event, drawing_shortcuts) {
+    some(:undo) => chalking.undo_last()
+    some(:cancel) => chalking.put_down_chalk()
+    none => {}
+  }
+}
+
 view Page() {
   // On a small screen, the button that starts a phase may be far below what there is to see.
   task follow_the_action {
@@ -22,7 +42,7 @@ view Page() {
     Window.scroll_into_view(if exam.phase is :studying | :drawing { "slate" } else { "stage" })
   }
 
-  <div class="hall dark">
+  <div class="hall dark" on.keydown={hear_key(event)}>
     <header><h1>"Summoning Circle Exam"</h1><Papers/><SoundSwitch/></header>
     <main class="desk" data-phase={exam.phase.name}>
       <Stage/>

@@ -1,6 +1,6 @@
 import test_tabs { BrowserTab, css, role, wait }
 import ./player {
-  draw, has_chalk, open_exam, rough_bar, rough_hook, rough_ring, slate, start_drawing,
+  draw, has_chalk, open_exam, rough_bar, rough_hook, rough_ring, slate, start_drawing, summon,
 }
 import ./rules/hands { bar, through }
 
@@ -92,4 +92,20 @@ test "the chalk runs out after twelve strokes, but one can still be redone" {
   tab.click("Redo bar L")
   draw(tab, [rough_hook])
   expect readings(tab).last() == "Hook L stands alone"
+}
+
+test "Escape gives up a stroke, and Ctrl+Z undoes one until the drawing is handed in" {
+  tab = start_drawing()
+  draw(tab, [rough_hook, rough_bar])
+  tab.press("ctrl+z")
+  tab.point_at(slate, 50, 50)
+  tab.pointer_down()
+  tab.point_at(slate, 300, 50)
+  tab.press("escape")
+  tab.pointer_up()
+  expect readings(tab) == ["Hook A stands alone"]
+  summon(tab)
+  tab.press("ctrl+z")
+  draw(tab, [bar(100, 980, 900, 980)])
+  expect has_chalk(tab, 400, 700) and not has_chalk(tab, 120, 980)
 }
