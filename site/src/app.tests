@@ -58,3 +58,8 @@ test "muting is remembered" {
   tab.reload()
   expect tab.is_visible("Unmute")
 }
+
+test "random clicks and keys never break the page" {
+  set_time_limit(2m)
+  open_exam().run_random_steps(40)
+}

@@ -39,6 +39,7 @@ test "a stroke that's redone keeps its letter, and Undo brings the old one back"
 }
 
 test "a redo is called off by pressing it again, or by any other change" {
+  set_time_limit(2m)
   tab = start_drawing()
   draw(tab, [bar(100, 100, 100, 300), bar(900, 100, 900, 300)])
   tab.click("Redo bar B")

@@ -27,12 +27,12 @@ pub fn where_it_belongs(
     }
   }
 
-  best = ghosts.min_by(ghost => pairs.count(pair => {
+  best = ghosts.find_min_by(ghost => pairs.count(pair => {
     found = Meeting(ghost, attempt.shapes[pair.drawn]).relation()
     found != original.figure.relation(missing, pair.original)
   }))
 
-  (best else original.shapes[missing]).outline
+  if best is some(i) { ghosts[i].outline } else { original.shapes[missing].outline }
 }
 
 // Moves and resizes a shape along with a neighbor that has gone from one outline to another.

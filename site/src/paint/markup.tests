@@ -1,11 +1,14 @@
 import ../rules/diagram { invent }
 import ../rules/paper { Candidate, Paper }
+import ../rules/stroke { Stroke }
+import ../rules/wording { readings_of, remark_on }
 
 test "every correction's number can be read, even on a copy of the wrong diagram" (
   shown: Paper,
   drawn: Paper,
   candidate: Candidate,
 ) {
+  set_time_limit(2m)
   (original, attempt) = (Drawing(invent(shown, candidate)), Drawing(invent(drawn, candidate / 2)))
   verdict = Verdict(original, attempt)
   places =
@@ -15,4 +18,17 @@ test "every correction's number can be read, even on a copy of the wrong diagram
     expect 20.0 < place.x < 980.0 and 20.0 < place.y < 980.0
     expect places[..i].all(other => other.distance(place) > 40.0)
   }
+}
+
+test "any scrawl can be read, marked and corrected" (strokes: List<Stroke>) {
+  set_time_limit(2m)
+
+  // The page refuses a thirteenth stroke.
+  attempt = Drawing(strokes.first_items(12))
+  original = Drawing(invent(:gremlin, 3))
+  verdict = Verdict(original, attempt)
+  expect readings_of(attempt).size == attempt.strokes.size
+  expect verdict.notes.all(note => remark_on(note, original, attempt).ends_with("."))
+  expect plan_corrections(verdict, original, attempt)
+    .all(correction => correction.center.length().is_finite())
 }

@@ -119,3 +119,16 @@ test "a slate full of bars that all cross is marked without trying every matchin
   star = List.filled_by(12, i => bar(F64(i) * 80.0, 0, 1000.0 - F64(i) * 80.0, 1000))
   expect mark(figure(invent(:archdemon, each(0..5))), figure(star)).grade() == :resit
 }
+
+test "on the hardest paper, leaving out one shape or adding strays is marked as just that" (
+  candidate: Candidate,
+) {
+  set_time_limit(2m)
+  var rng = random.new(candidate), strokes = invent(:archdemon, candidate)
+  original = figure(strokes)
+  strokes.remove(rng.below(8))
+  expect mark(original, figure(strokes)).mistakes is [:missing(_)]
+
+  cluttered = invent(:archdemon, candidate) + List.filled_by(3, _ => any_shape(edit rng))
+  expect mark(original, figure(cluttered)).mistakes is [:stray(_), :stray(_), :stray(_)]
+}
