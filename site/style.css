@@ -120,7 +120,7 @@ h1 {
 
 .readings li { display: flex; gap: 4px; align-items: center; padding: 8px 0 }
 .readings p { flex: 1; padding-left: 4px }
-.readings button { border-color: var(--rule); background: none; box-shadow: none }
+.readings button { border: 1px solid var(--rule); background: none; box-shadow: none }
 .readings button:hover { background: #fff8 }
 .readings button[aria-pressed="true"] { background: var(--red-ink); color: white }
 

@@ -52,6 +52,11 @@ test "on a phone the page fits, and the diagram is in view when it's shown again
   expect box.y >= 0.0 and box.y + box.height <= 640.0
 }
 
+test "the briefing warns of what each mistake does" {
+  warnings = open_exam().texts(css(".side-effects dl > div"))
+  expect warnings.size == 7 and warnings[..2] == ["Missed crossing horn", "Missed touch tail"]
+}
+
 test "muting is remembered" {
   tab = open_exam()
   tab.click("Mute")

@@ -12,7 +12,7 @@ pub fn paint_lesson(pen: Pen) {
   example(pen, "bar", Point(500, 255), [bar(Point(-70, 80), Point(70, -80))])
   example(pen, "hook", Point(800, 255), [hook(Point(45, -85), Point(45, 40), :clockwise)])
 
-  write(pen, "Three links, which earn the marks", Point(500, 555), 50, white_chalk)
+  write(pen, "Three links to look out for", Point(500, 555), 50, white_chalk)
   example(pen, "touches", Point(200, 730), [
     ring(Point(-40, 0), 68), bar(Point(28, 0), Point(125, 0)),
   ])

@@ -4,14 +4,14 @@ import ./relation { Relation }
 
 pub type Zone = head | flank | belly
 
-pub table Feature | zone: Zone | title: Str {
-  horn            | :head      | "An extra horn"
-  eye             | :head      | "An eye on a stalk"
-  toadstool       | :head      | "A toadstool"
-  tail            | :flank     | "A misplaced tail"
-  tentacle        | :flank     | "A tentacle"
-  wing            | :flank     | "A spare wing"
-  hole            | :belly     | "A hole"
+pub table Feature | zone: Zone | title: Str          | cause: Str {
+  horn            | :head      | "An extra horn"     | "Missed crossing"
+  tail            | :flank     | "A misplaced tail"  | "Missed touch"
+  eye             | :head      | "An eye on a stalk" | "Missed enclosure"
+  tentacle        | :flank     | "A tentacle"        | "Unwanted link"
+  toadstool       | :head      | "A toadstool"       | "Wrong shape"
+  wing            | :flank     | "A spare wing"      | "Extra shape"
+  hole            | :belly     | "A hole"            | "Missing shape"
 }
 
 // Each zone has a row of numbered sites where something can grow.

@@ -1,5 +1,6 @@
 // The front of the exam paper.
 import ../exam
+import ../rules/demon { Feature }
 
 pub view Briefing() {
   <h2>"Paper {Int(exam.paper) + 1}: {exam.paper.title}"</h2>
@@ -17,4 +18,12 @@ pub view Briefing() {
   <p class="aside">
     "Neatness, size, position and stroke order aren’t examined. Three quarters of the marks is a pass."
   </p>
+  <div class="side-effects">
+    <h3>"Known side effects"</h3>
+    <dl>
+      for feature in Feature.all {
+        <div><dt>{feature.cause}</dt><dd>{feature.name}</dd></div>
+      }
+    </dl>
+  </div>
 }
