@@ -81,9 +81,10 @@ test "a second finger is ignored, and an interrupted stroke is dropped" {
   tab.finger_up()
   tab.finger_down(slate, 100, 100)
   tab.finger_move(slate, 100, 400)
-  expect tab.color_at(slate, 100, 350).a > 0
+  expect tab.color_at(css("#in-hand"), 100, 350).a > 0
   tab.cancel_touch()
   expect readings(tab) == ["Bar A stands alone"] and tab.color_at(slate, 100, 350).a == 0
+  expect tab.color_at(css("#in-hand"), 100, 350).a == 0
 }
 
 test "the chalk runs out after twelve strokes, but one can still be redone" {

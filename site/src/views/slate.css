@@ -18,6 +18,8 @@ canvas {
   user-select: none;
 }
 
+#in-hand { position: absolute; inset: 0; pointer-events: none }
+
 .drawable {
   cursor: crosshair;
   touch-action: none;

@@ -2,8 +2,9 @@
 import browser
 import ../chalking
 import ../exam
+import ../paint/chalk { chalk_line, white_chalk }
 import ../paint/pen { fresh_pen }
-import ../rules/geometry { Point }
+import ../rules/geometry { Point, path_of }
 import ../rules/stroke { Spot, slate_size }
 import ./slate_picture { paint_slate }
 
@@ -23,7 +24,6 @@ pub view Slate() {
   task repaint {
     restart on exam.phase,
       chalking.drawing.strokes,
-      chalking.gesture,
       chalking.redoing,
       exam.notes.size,
       exam.spotlight,
@@ -51,8 +51,22 @@ pub view Slate() {
       on.pointerup={chalking.lift(event.id)}
       on.pointercancel={chalking.drop_gesture(event.id)}
     ></canvas>
+    <StrokeInHand/>
     if exam.phase == :studying { <Fuse/> }
   </div>
+}
+
+// The stroke that's being drawn has its own layer, so that the rest isn't repainted at every move.
+view StrokeInHand() {
+  task repaint {
+    restart on chalking.gesture
+
+    await next_draw()
+    pen = fresh_pen(document.element("canvas#in-hand"), F64(slate_size)) else return
+    if chalking.gesture is some(gesture) { chalk_line(pen, path_of(gesture.stroke), white_chalk) }
+  }
+
+  <canvas id="in-hand" width="1200" height="1200" aria-hidden="true"></canvas>
 }
 
 view Fuse() {

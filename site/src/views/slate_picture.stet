@@ -2,12 +2,12 @@
 import browser
 import ../chalking
 import ../exam
-import ../paint/chalk { chalk_drawing, chalk_labeled, chalk_line, faint_chalk, white_chalk }
+import ../paint/chalk { chalk_drawing, chalk_labeled, faint_chalk }
 import ../paint/labels { Clutter, labels_for }
 import ../paint/lesson { paint_lesson }
 import ../paint/markup { Correction, plan_corrections }
 import ../paint/pen { Pen, isolated, write }
-import ../rules/geometry { Point, path_of }
+import ../rules/geometry { Point }
 import ../rules/wording { name_of }
 
 live labels = labels_for(chalking.drawing)
@@ -35,9 +35,7 @@ fn paint_attempt(pen: Pen) {
     @labels,
     shape => chalking.redoing == chalking.drawing.sources[shape],
   )
-  if chalking.gesture is some(gesture) {
-    chalk_line(pen, path_of(gesture.stroke), white_chalk)
-  } else if chalking.is_blank {
+  if chalking.is_blank {
     write(pen, "Now draw it here, from memory", Point(500, 80), 44, faint_chalk)
   }
 }
