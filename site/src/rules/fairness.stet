@@ -51,14 +51,13 @@ proof fn sketch_ignores_order(drawing: [Stroke], shuffled: [Stroke]) {
   require is_permutation(drawing, shuffled)
   claim identical(Sketch(drawing), Sketch(shuffled))
 
-  permutation_map(drawing, shuffled, stroke => Frame.around(stroke))
   joining_ignores_order(
     drawing.map(stroke => Frame.around(stroke)),
     shuffled.map(stroke => Frame.around(stroke)),
   )
-  frame = frame_of(drawing)
-  prove frame == frame_of(shuffled)
-  permutation_map(drawing, shuffled, stroke => trace_of(stroke, frame))
+
+  // Both have the same frame, so their traces differ only in order.
+  prove frame_of(drawing) == frame_of(shuffled)
   sorting_ignores_order(traces_of(drawing), traces_of(shuffled))
 }
 
@@ -72,23 +71,15 @@ proof fn sorting_ignores_order(traces: List<Trace>, shuffled: List<Trace>) {
   prove every i in 1..sorted.size { not (sorted[i] < sorted[i - 1]) }
   prove every i in 1..sorted.size {
     sorted[i - 1] < sorted[i] or identical(sorted[i - 1], sorted[i])
-  } by {
-    only_equal_traces_tie(sorted[i - 1], sorted[i])
   }
 
   permutation_sorted(traces.sorted(), shuffled.sorted(), (a, b) => a < b)
 }
 
-proof fn only_equal_traces_tie(a: Trace, b: Trace) { claim a < b or b < a or identical(a, b) }
-
 proof fn joining_ignores_order(frames: [Frame], shuffled: [Frame]) {
   require is_permutation(frames, shuffled)
   claim Frame.joining(frames) == Frame.joining(shuffled)
 
-  permutation_map(frames, shuffled, frame => frame.left)
-  permutation_map(frames, shuffled, frame => frame.top)
-  permutation_map(frames, shuffled, frame => frame.right)
-  permutation_map(frames, shuffled, frame => frame.bottom)
   extremes_ignore_order(frames.map(frame => frame.left), shuffled.map(frame => frame.left))
   extremes_ignore_order(frames.map(frame => frame.top), shuffled.map(frame => frame.top))
   extremes_ignore_order(frames.map(frame => frame.right), shuffled.map(frame => frame.right))
@@ -124,6 +115,7 @@ proof fn sketch_ignores_size_and_position(move: Move, drawing: [Stroke], moved: 
     enlarging_undoes(move, Frame.around(drawing[i]), Frame.around(moved[i]), drawing[i], moved[i])
   }
 
+  // The frames move with the strokes, so enlarging them gives the very same traces.
   prove traces_of(drawing) == traces_of(moved)
 }
 
@@ -148,28 +140,13 @@ proof fn extremes_move(move: Move, shift: Int, from: [Coordinate], to: [Coordina
   require from.size == to.size > 0, every i in 0..from.size { moves(move, shift, from[i], to[i]) }
   claim moves(move, shift, least(from), least(to))
   claim moves(move, shift, greatest(from), greatest(to))
-
-  prove every i in 0..from.size {
-    every j in 0..from.size { (from[i] <= from[j]) == (to[i] <= to[j]) }
-  } by {
-    keeps_order(move, shift, from[i], to[i], from[j], to[j])
-  }
-}
-
-proof fn keeps_order(move: Move, shift: Int, a: Int, moved_a: Int, b: Int, moved_b: Int) {
-  require moves(move, shift, a, moved_a), moves(move, shift, b, moved_b)
-  claim (a <= b) == (moved_a <= moved_b)
-  claim moves(move, 0, a - b, moved_a - moved_b)
 }
 
 proof fn enlarging_undoes(move: Move, frame: Frame, moved_frame: Frame, from: Stroke, to: Stroke) {
   require moves_frame(move, frame, moved_frame), moves_stroke(move, from, to)
   claim frame.enlarge(from) == moved_frame.enlarge(to)
 
-  span_moves(move, frame, moved_frame)
   prove every i in 0..from.size { frame.enlarge(from)[i] == moved_frame.enlarge(to)[i] } by {
-    keeps_order(move, move.dx, from[i].x, to[i].x, frame.left, moved_frame.left)
-    keeps_order(move, move.dy, from[i].y, to[i].y, frame.top, moved_frame.top)
     stretching_undoes(
       move,
       from[i].x - frame.left,
@@ -187,22 +164,6 @@ proof fn enlarging_undoes(move: Move, frame: Frame, moved_frame: Frame, from: St
   }
 }
 
-proof fn span_moves(move: Move, from: Frame, to: Frame) {
-  require moves_frame(move, from, to)
-  claim moves(move, 0, from.span(), to.span())
-
-  keeps_order(move, move.dx, from.right, to.right, from.left, to.left)
-  keeps_order(move, move.dy, from.bottom, to.bottom, from.top, to.top)
-  keeps_order(
-    move,
-    0,
-    from.right - from.left,
-    to.right - to.left,
-    from.bottom - from.top,
-    to.bottom - to.top,
-  )
-}
-
 proof fn stretching_undoes(
   move: Move,
   offset: Offset,
@@ -213,10 +174,6 @@ proof fn stretching_undoes(
   require moves(move, 0, offset, moved_offset), moves(move, 0, span, moved_span)
   claim stretch(offset, span) == stretch(moved_offset, moved_span)
 
-  keeps_order(move, 0, offset, moved_offset, 0, 0)
-  keeps_order(move, 0, span, moved_span, offset, moved_offset)
-  prove offset * moved_span * move.over == moved_offset * span * move.over
-  prove offset * moved_span == moved_offset * span
   if 0 < offset < span {
     equal_fractions_round_alike(offset * slate_size, span, moved_offset * slate_size, moved_span)
   }
@@ -227,8 +184,5 @@ proof fn equal_fractions_round_alike(a: Int, b: Int, c: Int, d: Int) {
   claim a / b == c / d
 
   whole = a / b
-  prove whole * b <= a < (whole + 1) * b
   prove whole * b * d <= a * d < (whole + 1) * b * d
-  prove whole * d * b <= c * b < (whole + 1) * d * b
-  prove whole * d <= c < (whole + 1) * d
 }

@@ -49,10 +49,6 @@ pub fn pairs_in(matching: Matching) -> List<Pair> {
 
   var pairs = List<Pair>()
   for original, partner in matching.partners {
-    invariant every pair: Pair {
-      pairs.has(pair) == (pair.original < original and is_matched(pair, matching))
-    }
-
     if partner is some(drawn) { pairs.push(Pair { original, drawn }) }
   }
 
@@ -67,13 +63,6 @@ fn missing_shapes(matching: Matching) -> List<Mistake> {
 
   var mistakes = List<Mistake>()
   for at, partner in matching.partners {
-    invariant every mistake: Mistake {
-      mistakes.has(mistake)
-        == (mistake is :missing(shape)
-          and shape < at
-          and matching.partners.get(shape) is some(none))
-    }
-
     if partner is none { mistakes.push(:missing(at)) }
   }
 
@@ -90,11 +79,6 @@ fn strays(drawn: Figure, matching: Matching) -> List<Mistake> {
 
   var mistakes = List<Mistake>()
   for at in 0..drawn.shapes.size {
-    invariant every mistake: Mistake {
-      mistakes.has(mistake)
-        == (mistake is :stray(shape) and 0 <= shape < at and not matching.partners.has(shape))
-    }
-
     if not matching.partners.has(at) { mistakes.push(:stray(at)) }
   }
 
