@@ -2,6 +2,7 @@ import icons { Icon }
 import widgets/dialog
 import widgets/shortcuts
 import widgets/toasts
+import widgets/tooltips
 import ./chalking
 import ./exam
 import ./sound
@@ -60,6 +61,7 @@ view Page() {
     <Gallery/>
     <dialog.ConfirmDialog/>
     <toasts.ToastList/>
+    <tooltips.Tooltips/>
   </div>
 }
 

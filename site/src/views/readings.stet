@@ -49,7 +49,7 @@ view Row(position: Int, reading: Reading) {
     <button
       class="small icon ghost"
       aria-label="Rub out {reading.name}"
-      title="Rub out"
+      data-tip="Rub out"
       on.click={chalking.rub_out(position)}
     >
       <Icon name={icons.eraser}/>
