@@ -109,10 +109,9 @@ h1 {
 
 .steps {
   display: grid;
-  gap: 14px;
-  padding: 16px 0 16px 22px;
+  gap: 8px;
+  padding: 12px 0 12px 22px;
   border-block: 3px double var(--rule);
-  font-size: 1.08rem;
 }
 
 .entries { padding: 0; outline: none; list-style: none }

@@ -69,6 +69,12 @@ fn Correction.paint_leader(self, pen: Pen) {
   }
 }
 
+// With nothing to correct, the demon leaves a tick in the corner.
+pub fn paint_approval(pen: Pen) {
+  chalk_line(pen, [Point(850, 85), Point(885, 130), Point(960, 35)], red_chalk)
+  write(pen, "lovely!", Point(895, 170), 42, red_chalk)
+}
+
 pub fn numeral(pen: Pen, number: Int, center: Point, radius: F64) {
   disc(pen, center, radius * 1.1, "#ffe9df")
   disc(pen, center, radius, "#b92e20")

@@ -4,6 +4,6 @@ button[aria-pressed="true"] { background: #453160; color: white }
 span { color: var(--gold) }
 
 @media (width < 620px) {
-  .papers { flex-wrap: wrap; gap: 0; justify-content: center }
-  button { padding-inline: 7px; font-size: 0.9rem }
+  .papers { gap: 0; justify-content: space-between; width: 100% }
+  button { gap: 3px; padding-inline: 5px; font-size: 0.9rem }
 }

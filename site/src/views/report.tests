@@ -20,7 +20,7 @@ test "a rough but true copy gets a distinction" {
   draw(tab, [rough_hook, rough_bar, rough_ring])
   summon(tab)
   expect tab.texts(css(".result")) == ["Distinction 5 of 5 marks 4 needed to pass"]
-  expect tab.has_text(css(".speech"), "Flawless.")
+  expect tab.has_text(css(".speech"), "Flawless.") and is_red_along(tab, 922, 82)
   expect tab.count(css(".note")) == 0 and tab.is_visible(css(".praise"))
 }
 

@@ -27,7 +27,8 @@ pub view Slate() {
       chalking.redoing,
       exam.notes.size,
       exam.spotlight,
-      exam.shows_original
+      exam.shows_original,
+      exam.grade
 
     await next_draw()
     canvas = document.element("canvas#slate")

@@ -5,7 +5,7 @@ import ../exam
 import ../paint/chalk { chalk_drawing, chalk_labeled, faint_chalk }
 import ../paint/labels { Clutter, labels_for }
 import ../paint/lesson { paint_lesson }
-import ../paint/markup { Correction, plan_corrections }
+import ../paint/markup { Correction, paint_approval, plan_corrections }
 import ../paint/pen { Pen, isolated, write }
 import ../rules/geometry { Point }
 import ../rules/wording { name_of }
@@ -48,6 +48,7 @@ fn paint_corrected(pen: Pen) {
     @labels,
     shape => picked is some(shapes) and not shapes.has(shape),
   )
+  if exam.grade == :distinction { paint_approval(pen) }
   for i, note in exam.notes {
     isolated(pen, () => {
       if exam.spotlight is some(number) and number != note.number { pen.global_alpha = 0.15 }
