@@ -111,3 +111,11 @@ test "Escape gives up a stroke, and Ctrl+Z undoes one until the drawing is hande
   draw(tab, [bar(100, 980, 900, 980)])
   expect has_chalk(tab, 400, 700) and not has_chalk(tab, 120, 980)
 }
+
+test "a dot marks each end of a bar that touches a ring, and not a crossing" {
+  tab = start_drawing()
+  draw(tab, [rough_ring, rough_bar, rough_hook])
+
+  // These places are in a dot's halo, and just beyond the dust of any line.
+  expect has_chalk(tab, 187, 400) and has_chalk(tab, 613, 395) and not has_chalk(tab, 413, 610)
+}

@@ -18,6 +18,12 @@ test "a pass leads on to the next paper, and is remembered" {
   expect tab.is_visible("Paper 2: Gremlin") and tab.count(role(:img, "passed")) == 1
   expect portraits(tab) == ["Agatha Gloomwick Imp · Pass"]
   expect tab.name_of(css(".yearbook canvas")) == "A demon with 1 deformity"
+
+  // The portrait has its tail by its ear, and none at the back.
+  portrait = css(".yearbook canvas")
+  scale = tab.bounding_box(portrait).width / 400.0
+  expect tab.color_at(portrait, 72.0 * scale, 161.0 * scale).a == 255
+  expect tab.color_at(portrait, 311.0 * scale, 307.0 * scale).a == 0
 }
 
 test "a resit stays on the same paper, with someone new" {

@@ -23,6 +23,10 @@ pub fn name_of(drawing: Drawing, shape: Int) -> Text {
   "{drawing.kind(shape).name} {Char(u8('A' + drawing.sources[shape]))}"
 }
 
+pub fn name_of_partner(attempt: Drawing, partner: Int?) -> Text {
+  if partner is some(shape) { "your {name_of(attempt, shape)}" } else { "missing" }
+}
+
 fn links_of(drawing: Drawing, shape: Int, others: [Int]) -> Text {
   if drawing.kind(shape) == :smudge { return "isn’t a ring, a bar or a hook" }
   linked = others.filter(

@@ -54,6 +54,7 @@ test "trying again shows the same diagram, and then a clean slate" {
   tab = start_drawing()
   draw(tab, [rough_hook])
   summon(tab)
+  tab.click("Original")
   tab.click("Try again")
   expect tab.texts(role(:timer)) == ["5"] and has_chalk(tab, 700, 486)
   tab.click("I have it")
@@ -61,6 +62,7 @@ test "trying again shows the same diagram, and then a clean slate" {
   draw(tab, [rough_ring, rough_bar])
   summon(tab)
   expect tab.texts(css(".note strong")) == ["A hole"]
+  expect tab.name_of(css("#slate")) == "Your drawing, as the candidate has marked it"
 }
 
 test "the demon crosses out a stray, and bridges a gap that should be a crossing" {

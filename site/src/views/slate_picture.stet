@@ -8,7 +8,7 @@ import ../paint/lesson { paint_lesson }
 import ../paint/markup { Correction, paint_approval, plan_corrections }
 import ../paint/pen { Pen, isolated, write }
 import ../rules/geometry { Point }
-import ../rules/wording { name_of }
+import ../rules/wording { name_of_partner }
 
 live labels = labels_for(chalking.drawing)
 
@@ -61,14 +61,7 @@ fn paint_corrected(pen: Pen) {
 fn paint_original(pen: Pen) {
   partners = exam.verdict?.marking.matching.partners else return
   var clutter = Clutter(exam.original)
-  names = clutter.label(exam.original, shape => {
-    if partners[shape] is some(drawn) {
-      "your {name_of(chalking.drawing, drawn)}"
-    } else {
-      "missing"
-    }
-  })
-
+  names = clutter.label(exam.original, shape => name_of_partner(chalking.drawing, partners[shape]))
   picked = exam.spotlit_mistake.map(mistake => mistake.original_shapes())
   chalk_labeled(
     pen,
