@@ -1,6 +1,6 @@
 // Marks a drawing. There's a mark for each of the original's shapes and for each link between them.
 import ./figure { Figure }
-import ./matching { Matching }
+import ./matching { Matching, settles }
 import ./mistake { Mistake, is_real, list_mistakes }
 import ./search { best_matching }
 
@@ -19,8 +19,15 @@ pub type Marking {
 }
 
 pub fn mark(original: Figure, drawn: Figure) -> Marking {
+  claim settles(result.matching, original, drawn)
   claim every mistake: Mistake {
     result.mistakes.has(mistake) == is_real(mistake, original, drawn, result.matching)
+  }
+
+  // No shape is left out unnoticed.
+  claim every shape in 0..original.shapes.size {
+    result.mistakes.has(:missing(shape))
+      or (result.matching.partners[shape] is some(partner) and 0 <= partner < drawn.shapes.size)
   }
 
   mark_as_matched(original, drawn, best_matching(original, drawn, marks_to_spare(worth(original))))
