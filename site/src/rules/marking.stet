@@ -30,6 +30,17 @@ pub fn mark(original: Figure, drawn: Figure) -> Marking {
       or (result.matching.partners[shape] is some(partner) and 0 <= partner < drawn.shapes.size)
   }
 
+  // No mistake is listed twice, not even a relation as seen from its other side.
+  claim result.mistakes.all_distinct(mistake => mistake)
+  claim every one in result.mistakes {
+    every other in result.mistakes {
+      if one is :wrong_relation(a, b, _, _) and other is :wrong_relation(c, d, _, _) {
+        one == other
+          or ((a.drawn, b.drawn) != (c.drawn, d.drawn) and (a.drawn, b.drawn) != (d.drawn, c.drawn))
+      }
+    }
+  }
+
   mark_as_matched(original, drawn, best_matching(original, drawn, marks_to_spare(worth(original))))
 }
 

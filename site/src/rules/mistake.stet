@@ -37,6 +37,9 @@ pub fn list_mistakes(original: Figure, drawn: Figure, matching: Matching) -> Lis
     result.has(mistake) == is_real(mistake, original, drawn, matching)
   }
 
+  // Nor is anyone blamed twice for the same thing.
+  claim result.all_distinct(mistake => mistake)
+
   pairs = pairs_in(matching)
   missing_shapes(matching)
     + wrong_kinds(original, drawn, pairs)
@@ -46,6 +49,7 @@ pub fn list_mistakes(original: Figure, drawn: Figure, matching: Matching) -> Lis
 
 pub fn pairs_in(matching: Matching) -> List<Pair> {
   claim every pair: Pair { result.has(pair) == is_matched(pair, matching) }
+  claim result.all_distinct(pair => pair)
 
   var pairs = List<Pair>()
   for original, partner in matching.partners {
@@ -56,6 +60,7 @@ pub fn pairs_in(matching: Matching) -> List<Pair> {
 }
 
 fn missing_shapes(matching: Matching) -> List<Mistake> {
+  claim result.all_distinct(mistake => mistake)
   claim every mistake: Mistake {
     result.has(mistake)
       == (mistake is :missing(shape) and matching.partners.get(shape) is some(none))
@@ -70,6 +75,7 @@ fn missing_shapes(matching: Matching) -> List<Mistake> {
 }
 
 fn strays(drawn: Figure, matching: Matching) -> List<Mistake> {
+  claim result.all_distinct(mistake => mistake)
   claim every mistake: Mistake {
     result.has(mistake)
       == (mistake is :stray(shape)
@@ -86,6 +92,8 @@ fn strays(drawn: Figure, matching: Matching) -> List<Mistake> {
 }
 
 fn wrong_kinds(original: Figure, drawn: Figure, pairs: [Pair]) -> List<Mistake> {
+  proved require pairs.all_distinct(pair => pair)
+  claim result.all_distinct(mistake => mistake)
   claim every mistake: Mistake {
     result.has(mistake)
       == (mistake is :wrong_kind(pair) and pairs.has(pair) and differs(mistake, original, drawn))
@@ -96,6 +104,8 @@ fn wrong_kinds(original: Figure, drawn: Figure, pairs: [Pair]) -> List<Mistake> 
 }
 
 fn wrong_relations(original: Figure, drawn: Figure, pairs: [Pair]) -> List<Mistake> {
+  proved require pairs.all_distinct(pair => pair)
+  claim result.all_distinct(mistake => mistake)
   claim every mistake: Mistake {
     result.has(mistake)
       == (mistake is :wrong_relation(a, b, _, _)
@@ -126,6 +136,8 @@ fn wrong_relations_of(
   drawn: Figure,
   others: [Pair],
 ) -> List<Mistake> {
+  proved require others.all_distinct(other => other)
+  claim result.all_distinct(mistake => mistake)
   claim every mistake: Mistake {
     result.has(mistake)
       == (mistake is :wrong_relation(a, b, _, _)
