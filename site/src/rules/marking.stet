@@ -17,6 +17,9 @@ pub type Marking {
   pub readonly costs: List<Int>,
   pub readonly out_of: Int,
 }
+  // No mistake is free, and none earns marks.
+  claim @costs.size == @mistakes.size and every cost in @costs { cost >= 1 }
+  claim @out_of >= 0
 
 pub fn mark(original: Figure, drawn: Figure) -> Marking {
   claim settles(result.matching, original, drawn)
@@ -41,6 +44,11 @@ pub fn mark(original: Figure, drawn: Figure) -> Marking {
     }
   }
 
+  claim result.out_of == original.shapes.size + original.links()
+  claim every i, mistake in result.mistakes {
+    result.costs[i] == due_for(mistake, original, result.matching.partners)
+  }
+
   mark_as_matched(original, drawn, best_matching(original, drawn, marks_to_spare(worth(original))))
 }
 
@@ -56,8 +64,18 @@ fn worth(original: Figure) -> Int { original.shapes.size + original.link_count()
 fn marks_to_spare(out_of: Int) -> Int { out_of / 4 }
 
 // A missing shape takes its links with it, or it would pay to leave out a hard one. A link between
-// two missing shapes is only lost once.
+// two missing shapes is only lost once, with the first of them.
+spec fn due_for(mistake: Mistake, original: Figure, partners: [Int?]) -> Int {
+  :missing(shape) = mistake else return 1
+  1 + range_list(0, partners.size).count(
+    other => original.relation_of(shape, other) != :apart
+      and not (other < shape and partners[other] is none)
+  )
+}
+
 fn cost(mistake: Mistake, original: Figure, matching: Matching) -> Int {
+  claim result == due_for(mistake, original, matching.partners)
+
   :missing(shape) = mistake else return 1
   var marks = 1
   for other, partner in matching.partners {
@@ -67,14 +85,28 @@ fn cost(mistake: Mistake, original: Figure, matching: Matching) -> Int {
   marks
 }
 
-pub fn Marking.marks(self) -> Int { max(@out_of - @costs.sum(), 0) }
-pub fn Marking.pass_mark(self) -> Int { @out_of - marks_to_spare(@out_of) }
+pub fn Marking.marks(self) -> Int {
+  claim result + min(@costs.sum(), @out_of) == @out_of
+  claim if @out_of > 0 { (result == @out_of) == @mistakes.is_empty() }
+
+  max(@out_of - @costs.sum(), 0)
+}
+
+pub fn Marking.pass_mark(self) -> Int {
+  // It's the lowest mark that's at least three quarters.
+  claim (result - 1) * 4 < @out_of * 3 <= result * 4
+
+  @out_of - marks_to_spare(@out_of)
+}
 
 pub fn Marking.grade(self) -> Grade {
   claim (result == :distinction) == @mistakes.is_empty()
   claim if @out_of > 0 and not @mistakes.is_empty() {
     (result == :pass) == (@costs.sum() * 4 <= @out_of)
   }
+
+  // The stamp on the report agrees with the two numbers beside it.
+  claim if @marks() returns marks { (result == :resit) == (marks < @pass_mark()) }
 
   if @mistakes.is_empty() { return :distinction }
   if @marks() >= @pass_mark() { :pass } else { :resit }

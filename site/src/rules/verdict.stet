@@ -8,11 +8,12 @@ import ./mistake { Mistake }
 pub data Note { key number: Int, mistake: Mistake, cost: Int, deformity: Deformity }
 
 pub type Verdict { pub readonly marking: Marking, pub readonly notes: List<Note> }
-  // There's one note for each mistake, and it has that mistake's deformity.
+  // There's one note for each mistake, and it has that mistake's cost and deformity.
   claim @notes.size == @marking.mistakes.size
   claim every i, note in @notes {
     note.number == i + 1
       and note.mistake == @marking.mistakes[i]
+      and note.cost == @marking.costs[i]
       and note.deformity == deformities_from(@marking.mistakes)[i]
   }
 
