@@ -49,7 +49,7 @@ pub fn lift(pointer: Int) {
   }
 
   change_to(changed)
-  if @drawing.sources.find(position) is some(shape) { sound.recognized(@drawing.kind(shape)) }
+  sound.recognized(@drawing.kind(@drawing.shape_from(position)))
 }
 
 pub fn drop_gesture(pointer: Int) {

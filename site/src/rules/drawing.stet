@@ -2,8 +2,8 @@
 import ./figure { Figure }
 import ./geometry { Point }
 import ./relation { Meeting }
-import ./shape { Kind, Shape }
-import ./sketch { Sketch, frame_of, traces_of }
+import ./shape { Kind, Shape, recognize }
+import ./sketch { Sketch, frame_of, sources_of, trace_of, traces_of }
 import ./stroke { Stroke, slate_size }
 
 pub type Drawing {
@@ -17,15 +17,34 @@ pub type Drawing {
 }
   // What gets marked has no order, size or position left in it.
   claim identical(@figure, Figure(Sketch(@strokes)))
+  // Each stroke is the source of exactly one shape.
+  claim @sources.size == @strokes.size == @shapes.size == @figure.shapes.size
+  claim @sources.all_distinct(source => source)
+  claim every source in @sources { 0 <= source < @strokes.size }
+  claim every position in 0..@strokes.size { @sources.has(position) }
+  // A shape was recognized from its source, and is shown as the kind that it's marked as.
+  claim every shape, source in @sources {
+    identical(@figure.shapes[shape], recognize(trace_of(@strokes[source], frame_of(@strokes))))
+  }
+  claim every i, shape in @shapes { shape.kind == @figure.shapes[i].kind }
 
 pub fn Drawing.new(strokes: [Stroke]) -> Drawing {
+  claim result.strokes == strokes
+
   figure = Figure(Sketch(strokes))
   frame = frame_of(strokes)
   corner = Point(F64(frame.left), F64(frame.top))
   scale = F64(frame.span()) / F64(slate_size)
   shapes = figure.shapes.map(shape => shape.moved(point => point.times(scale).plus(corner)))
-  sources = traces_of(strokes).sorted_indexes((a, b) => a < b)
+  sources = sources_of(traces_of(strokes))
   Drawing { touch_points: touch_points_of(shapes, figure), strokes, figure, shapes, sources }
+}
+
+// The shape that the stroke at this position became.
+pub fn Drawing.shape_from(self, position: Int) -> Int {
+  claim @sources.get(result) == position
+
+  @sources.find(position) else panic("there's no such stroke")
 }
 
 pub fn Drawing.kind(self, shape: Int) -> Kind { @shapes[shape].kind }

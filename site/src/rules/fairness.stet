@@ -1,7 +1,7 @@
 // The proof that stroke order, size and position never affect a grade.
 import ./figure { Figure }
 import ./marking { mark }
-import ./sketch { Sketch, Trace, frame_of, trace_of, traces_of }
+import ./sketch { Sketch, Trace, frame_of, only_one_sorted_order, trace_of, traces_of }
 import ./stroke { Coordinate, Frame, Offset, Spot, Stroke, greatest, least, slate_size, stretch }
 
 // Multiplies every length by `times / over`, and moves everything by `dx / over` and `dy / over`.
@@ -65,15 +65,9 @@ proof fn sorting_ignores_order(traces: List<Trace>, shuffled: List<Trace>) {
   require is_permutation(traces, shuffled)
   claim identical(traces.sorted(), shuffled.sorted())
 
-  prove is_permutation(traces.sorted(), shuffled.sorted())
-
   sorted = shuffled.sorted()
   prove every i in 1..sorted.size { not (sorted[i] < sorted[i - 1]) }
-  prove every i in 1..sorted.size {
-    sorted[i - 1] < sorted[i] or identical(sorted[i - 1], sorted[i])
-  }
-
-  permutation_sorted(traces.sorted(), shuffled.sorted(), (a, b) => a < b)
+  only_one_sorted_order(traces, sorted)
 }
 
 proof fn joining_ignores_order(frames: [Frame], shuffled: [Frame]) {

@@ -3,7 +3,8 @@ import math { tau }
 import ./geometry {
   Point, area_of, center_of, in_even_steps, length_of, path_of, turn_between, width_of,
 }
-import ./sketch { Trace }
+import ./sketch { Trace, trace_of }
+import ./stroke { Frame, Stroke }
 
 // A smudge is any stroke that isn't one of the other three.
 pub type Kind = ring | bar | hook | smudge
@@ -36,6 +37,14 @@ pub fn recognize(trace: Trace) -> Shape {
   }
 
   Shape { kind: if is_bar(path) { :bar } else if is_hook(path) { :hook } else { :smudge }, outline }
+}
+
+// What else is on the slate can't change what a stroke is taken for.
+pub proof fn kind_ignores_other_strokes(stroke: Stroke, frame: Frame, other_frame: Frame) {
+  claim if recognize(trace_of(stroke, frame)) returns shape
+      and recognize(trace_of(stroke, other_frame)) returns other {
+    shape.kind == other.kind
+  }
 }
 
 fn closed(path: [Point]) -> List<Point> { path.list() + [path[0]] }

@@ -2,7 +2,6 @@ import random
 import ./hands { bar, hook, ring, shaky, through }
 import ./sketch { Sketch }
 import ./stencil { arc, stroke_along }
-import ./stroke { Stroke }
 
 const middle = Point(500.0, 500.0)
 

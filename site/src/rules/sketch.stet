@@ -23,3 +23,47 @@ pub fn trace_of(stroke: Stroke, frame: Frame) -> Trace {
 pub fn frame_of(strokes: [Stroke]) -> Frame {
   Frame.joining(strokes.map(stroke => Frame.around(stroke)))
 }
+
+// The position that each trace had before they were sorted.
+pub fn sources_of(traces: List<Trace>) -> List<Int> {
+  claim result.size == traces.size and result.all_distinct(source => source)
+  claim every source in result { 0 <= source < traces.size }
+  claim every position in 0..traces.size { result.has(position) }
+  claim every i, source in result { identical(traces.sorted()[i], traces[source]) }
+
+  sources = traces.sorted_indexes((a, b) => a < b)
+  spec picked = sources.map(source => traces[source])
+  prove is_permutation(sources, range_list(0, traces.size))
+  proof permutation_map(sources, range_list(0, traces.size), source => traces[source])
+  prove range_list(0, traces.size).map(source => traces[source]) == traces
+  prove every a in traces {
+    every b in traces {
+      every c in traces { not (a < b and b < a) and (not a < c or a < b or b < c) }
+    }
+  } by {
+    traces_are_ordered(a, b, c)
+  }
+
+  prove is_strict_weak_order(traces, (a, b) => a < b)
+  prove every i in 1..sources.size { not (traces[sources[i]] < traces[sources[i - 1]]) }
+  proof only_one_sorted_order(traces, picked)
+  sources
+}
+
+pub proof fn only_one_sorted_order(traces: List<Trace>, sorted: [Trace]) {
+  require is_permutation(traces, sorted),
+    every i in 1..sorted.size { not (sorted[i] < sorted[i - 1]) }
+  claim identical(traces.sorted()[..], sorted)
+
+  prove is_permutation(traces.sorted(), sorted)
+  prove every i in 1..sorted.size {
+    sorted[i - 1] < sorted[i] or identical(sorted[i - 1], sorted[i])
+  }
+
+  permutation_sorted(traces.sorted(), sorted, (a, b) => a < b)
+}
+
+proof fn traces_are_ordered(a: Trace, b: Trace, c: Trace) {
+  claim not (a < b and b < a)
+  claim if a < c { a < b or b < c }
+}

@@ -1,16 +1,34 @@
 // Puts what the examiner sees into words.
 import ./drawing { Drawing }
 import ./relation { Relation, converse }
-import ./shape { Kind }
+import ./shape { Kind, recognize }
+import ./sketch { frame_of, trace_of }
 import ./verdict { Note }
 
-// How one stroke was understood.
-pub data Reading { shape: Int, kind: Kind, name: Text, links: Text }
+// How the stroke at one position was understood.
+pub data Reading { key position: Int, shape: Int, kind: Kind, name: Text, links: Text }
 
 // One reading for each stroke, in the order that they were drawn.
 pub fn readings_of(drawing: Drawing) -> List<Reading> {
-  in_order = drawing.sources.sorted_indexes((a, b) => a < b)
+  claim result.size == drawing.strokes.size
+  claim every i, reading in result {
+    reading.position == i and drawing.sources.get(reading.shape) == i
+  }
+
+  // What the player is told comes from that very stroke, and is what will be marked.
+  claim every i, stroke in drawing.strokes {
+    result[i].kind == recognize(trace_of(stroke, frame_of(drawing.strokes))).kind
+  }
+
+  claim every reading in result {
+    reading.kind == drawing.figure.shapes.get(reading.shape)?.kind
+  }
+
+  claim every i, reading in result { reading.name == "{reading.kind.name} {letter_at(i)}" }
+
+  in_order = List.filled_by(drawing.strokes.size, position => drawing.shape_from(position))
   in_order.map(shape => Reading {
+    position: drawing.sources[shape],
     shape,
     kind: drawing.kind(shape),
     name: name_of(drawing, shape),
@@ -20,8 +38,10 @@ pub fn readings_of(drawing: Drawing) -> List<Reading> {
 
 // A name such as "ring A". The letters only help the player, and are never seen by the examiner.
 pub fn name_of(drawing: Drawing, shape: Int) -> Text {
-  "{drawing.kind(shape).name} {Char(u8('A' + drawing.sources[shape]))}"
+  "{drawing.kind(shape).name} {letter_at(drawing.sources[shape])}"
 }
+
+fn letter_at(position: Int) -> Char { Char(u8('A' + position)) }
 
 pub fn name_of_partner(attempt: Drawing, partner: Int?) -> Text {
   if partner is some(shape) { "your {name_of(attempt, shape)}" } else { "missing" }

@@ -1,3 +1,4 @@
+import ./geometry { path_of }
 import ./hands { bar, hook, ring }
 import ./stroke { Stroke }
 import ./verdict { Verdict }
@@ -36,4 +37,30 @@ test "the original's shapes are named after the strokes that match them" {
   partners = Verdict(original, attempt).marking.matching.partners
   expect partners.map(partner => name_of_partner(attempt, partner))
     == ["missing", "your hook B", "your ring A"]
+}
+
+test "each reading describes its own stroke, in whatever order they're drawn" {
+  var left: List<Stroke> = [circle, crossing_bar, floating_bar, ring(900, 500, 100)]
+  var strokes = List<Stroke>()
+  while not left.is_empty() { strokes.push(left.remove(each(0..left.size))) }
+  drawing = Drawing(strokes)
+  readings = readings_of(drawing)
+  [large, crossing, floating, small] = [
+    circle,
+    crossing_bar,
+    floating_bar,
+    ring(900, 500, 100),
+  ].filter_map(stroke => strokes.find(stroke)) else panic("all four were drawn")
+  letters = ["A", "B", "C", "D"]
+  expect readings[crossing].name == "bar {letters[crossing]}"
+  expect readings[crossing].links == "crosses ring {letters[large]}"
+  expect readings[floating].links == "floats inside ring {letters[large]}"
+  expect readings[small].links == "touches ring {letters[large]}"
+  expect readings[large].links.contains("encloses bar {letters[floating]}")
+
+  // Its label and its corrections are placed by this outline.
+  for reading in readings {
+    chalk = path_of(strokes[reading.position])
+    expect drawing.shapes[reading.shape].outline.all(point => point.distance_from(chalk) < 8.0)
+  }
 }

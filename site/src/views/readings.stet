@@ -20,12 +20,12 @@ pub view Readings() {
     <p class="red-ink" role="alert">"That’s all the chalk. Redo a stroke, or rub one out."</p>
   }
   <ul class="entries readings" tabindex="-1">
-    for position, reading in @readings key position { <Row position={position} reading={reading}/> }
+    for reading in @readings { <Row reading={reading}/> }
   </ul>
 }
 
-view Row(position: Int, reading: Reading) {
-  live is_redoing = chalking.redoing == position
+view Row(reading: Reading) {
+  live is_redoing = chalking.redoing == reading.position
 
   <li>
     <span class="swatch" data-kind={reading.kind.name}></span>
@@ -42,7 +42,7 @@ view Row(position: Int, reading: Reading) {
       class="small"
       aria-label="Redo {reading.name}"
       aria-pressed={@is_redoing}
-      on.click={chalking.toggle_redo(position)}
+      on.click={chalking.toggle_redo(reading.position)}
     >
       "Redo"
     </button>
@@ -50,7 +50,7 @@ view Row(position: Int, reading: Reading) {
       class="small icon ghost"
       aria-label="Rub out {reading.name}"
       data-tip="Rub out"
-      on.click={chalking.rub_out(position)}
+      on.click={chalking.rub_out(reading.position)}
     >
       <Icon name={icons.eraser}/>
     </button>
