@@ -1,27 +1,25 @@
 // The player's drawing, and the stroke that they're in the middle of.
 import extra/undo
+import ./rules/chalkwork { Chalkwork }
 import ./rules/drawing { Drawing }
 import ./rules/stroke { Frame, Spot, Stroke }
 import ./sound
-
-pub const max_strokes = 12
 
 // A stroke smaller than this, in slate units, is a slip of the chalk and is ignored.
 const smallest_stroke = 12
 
 pub data Gesture { pointer: Int, stroke: Stroke }
 
-var strokes: List<Stroke> = []
-var history = undo.History<List<Stroke>>.new()
+var work = Chalkwork()
+var history = undo.History<Chalkwork>.new()
 
 pub var gesture: Gesture? = none
 
-// The position of the stroke that the next one will replace.
-pub var redoing: Int? = none
-
+live strokes = @work.strokes
+pub live redoing = @work.redoing
 pub live drawing = Drawing(@strokes)
 pub live is_blank = @strokes.is_empty()
-pub live is_out_of_chalk = @strokes.size >= max_strokes and @redoing is none
+pub live is_out_of_chalk = @work.is_out_of_chalk()
 pub live can_undo = @history.can_undo()
 
 // Only one pointer draws at a time, so a second finger or a resting palm does nothing.
@@ -41,13 +39,8 @@ pub fn lift(pointer: Int) {
   if Frame.around(finished.stroke).span() < smallest_stroke { return }
 
   position = @redoing else @strokes.size
-  var changed = copy @strokes
-  if position < changed.size {
-    changed[position] = finished.stroke
-  } else {
-    changed.push(finished.stroke)
-  }
-
+  var changed = copy @work
+  changed.add(finished.stroke)
   change_to(changed)
   sound.recognized(@drawing.kind(@drawing.shape_from(position)))
 }
@@ -59,20 +52,20 @@ pub fn drop_gesture(pointer: Int) {
 pub fn toggle_redo(position: Int) {
   was_redoing = @redoing == position
   put_down_chalk()
-  if not was_redoing { @redoing = position }
+  if not was_redoing { @work.redo(position) }
 }
 
 pub fn rub_out(position: Int) {
-  var changed = copy @strokes
-  changed.remove(position)
+  var changed = copy @work
+  changed.rub_out(position)
   change_to(changed)
 }
 
-pub fn wipe() { change_to([]) }
+pub fn wipe() { change_to(Chalkwork()) }
 
 pub fn undo_last() {
   put_down_chalk()
-  @history.undo(edit @strokes)
+  @history.undo(edit @work)
 }
 
 pub fn start_afresh() {
@@ -83,10 +76,10 @@ pub fn start_afresh() {
 // Gives up a stroke that's half drawn, and any plan to redo one.
 pub fn put_down_chalk() {
   @gesture = none
-  @redoing = none
+  @work.redo(none)
 }
 
-fn change_to(take changed: List<Stroke>) {
+fn change_to(take changed: Chalkwork) {
   put_down_chalk()
-  @history.record(replace(edit @strokes, changed))
+  @history.record(replace(edit @work, changed))
 }

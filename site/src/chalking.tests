@@ -1,12 +1,19 @@
-import test_tabs { BrowserTab, css, role, wait }
+import test_tabs { BrowserTab, TestColor, css, role, wait }
 import ./player {
-  draw, has_chalk, open_exam, rough_bar, rough_hook, rough_ring, slate, start_drawing, summon,
+  color_on_slate, draw, has_chalk, open_exam, rough_bar, rough_hook, rough_ring, slate,
+  start_drawing, summon,
 }
-import ./rules/hands { bar, through }
+import ./rules/hands { bar, octagon, through }
 
 with test_tabs
 
 fn readings(tab: BrowserTab) -> List<Text> { tab.texts(css(".readings p")) }
+
+// Chalk is speckled, so this takes the strongest of a few pixels.
+fn chalk_near(tab: BrowserTab, x: F64, y: F64) -> TestColor {
+  colors = [-2.0, 0.0, 2.0].map(offset => color_on_slate(tab, x, y + offset))
+  colors.max_by(color => color.a) else panic("there are three")
+}
 
 test "each stroke is chalked and named, with its links" {
   tab = start_drawing()
@@ -36,6 +43,27 @@ test "a stroke that's redone keeps its letter, and Undo brings the old one back"
   expect not has_chalk(tab, 800, 300)
   tab.click("Undo")
   expect readings(tab) == ["Bar A stands alone", "Ring B stands alone"] and has_chalk(tab, 800, 300)
+}
+
+// The examiner sorts these as B, C, A, so a stroke's position can't be mistaken for its shape's.
+test "Redo dims and replaces its own stroke, and Rub out removes its own" {
+  tab = start_drawing()
+  draw(tab, [bar(800, 200, 800, 600), octagon(150, 200, 100), rough_hook])
+  (on_bar, on_ring, on_hook) =
+    (chalk_near(tab, 800, 300), chalk_near(tab, 250, 200), chalk_near(tab, 400, 700))
+  expect on_bar.r > on_bar.g and on_ring.b > on_ring.g and on_hook.g > max(on_hook.r, on_hook.b)
+
+  places = [(800.0, 300.0), (250.0, 200.0), (400.0, 700.0)]
+  for position, name in reverse ["bar A", "ring B", "hook C"] {
+    tab.click("Redo {name}")
+    for i, (x, y) in places { expect (chalk_near(tab, x, y).a < 100) == (i == position) }
+  }
+
+  draw(tab, [bar(950, 500, 950, 900)])
+  expect places.map(((x, y)) => has_chalk(tab, x, y)) == [false, true, true]
+  tab.click("Rub out ring B")
+  expect places.map(((x, y)) => has_chalk(tab, x, y)) == [false, false, true]
+  expect readings(tab) == ["Bar A stands alone", "Hook B stands alone"]
 }
 
 test "a redo is called off by pressing it again, or by any other change" {
