@@ -1,7 +1,8 @@
 // Marks a drawing. There's a mark for each of the original's shapes and for each link between them.
 import ./figure { Figure }
 import ./matching { Matching, settles }
-import ./mistake { Mistake, is_real, list_mistakes }
+import ./mistake { Mistake, due_for, is_real, list_mistakes }
+import ./scheme { marks_lost }
 import ./search { best_matching }
 
 pub table Grade | title: Str {
@@ -49,6 +50,8 @@ pub fn mark(original: Figure, drawn: Figure) -> Marking {
     result.costs[i] == due_for(mistake, original, result.matching.partners)
   }
 
+  claim result.costs.sum() == marks_lost(original, drawn, result.matching.partners)
+
   mark_as_matched(original, drawn, best_matching(original, drawn, marks_to_spare(worth(original))))
 }
 
@@ -62,16 +65,6 @@ fn worth(original: Figure) -> Int { original.shapes.size + original.link_count()
 
 // A pass takes three quarters of the marks.
 fn marks_to_spare(out_of: Int) -> Int { out_of / 4 }
-
-// A missing shape takes its links with it, or it would pay to leave out a hard one. A link between
-// two missing shapes is only lost once, with the first of them.
-spec fn due_for(mistake: Mistake, original: Figure, partners: [Int?]) -> Int {
-  :missing(shape) = mistake else return 1
-  1 + range_list(0, partners.size).count(
-    other => original.relation_of(shape, other) != :apart
-      and not (other < shape and partners[other] is none)
-  )
-}
 
 fn cost(mistake: Mistake, original: Figure, matching: Matching) -> Int {
   claim result == due_for(mistake, original, matching.partners)
