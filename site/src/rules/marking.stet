@@ -52,6 +52,15 @@ pub fn mark(original: Figure, drawn: Figure) -> Marking {
 
   claim result.costs.sum() == marks_lost(original, drawn, result.matching.partners)
 
+  // If the drawing could pass by any matching, it loses no more marks than it would by that one.
+  claim every rival: Matching {
+    if original.shapes.size < 100
+        and settles(rival, original, drawn)
+        and marks_lost(original, drawn, rival.partners) * 4 <= result.out_of {
+      result.costs.sum() <= marks_lost(original, drawn, rival.partners)
+    }
+  }
+
   mark_as_matched(original, drawn, best_matching(original, drawn, marks_to_spare(worth(original))))
 }
 

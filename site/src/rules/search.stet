@@ -4,6 +4,9 @@ import ./figure { Figure }
 import ./geometry { center_of }
 import ./matching { Matching, is_eligible, settles }
 import ./relation { Relation }
+import ./scheme { are_misrelated, is_misshapen, is_taken, marks_lost, relations_lost }
+
+part proofs/search
 
 // A penalty counts lost marks first. Ties go to the matching whose partners lie closest together,
 // which is the one that a person would expect.
@@ -30,6 +33,15 @@ data Search {
 
 pub fn best_matching(original: Figure, drawn: Figure, marks_to_spare: Int) -> Matching {
   claim settles(result, original, drawn)
+  claim every rival: Matching {
+    if is_contender(rival, original, drawn, marks_to_spare) {
+      marks_lost(original, drawn, result.partners) <= marks_lost(original, drawn, rival.partners)
+    }
+  } by {
+    prove begins_with(rival, [])
+    spending_follows_the_scheme(result, original, drawn)
+    spending_follows_the_scheme(rival, original, drawn)
+  }
 
   var search = Search { original, drawn, marks_to_spare }
   search.explore(
@@ -40,8 +52,20 @@ pub fn best_matching(original: Figure, drawn: Figure, marks_to_spare: Int) -> Ma
   search.best?.matching else panic("exploring always finds a matching")
 }
 
+// A matching that's good enough to pass. With a hundred shapes, distances could add up to a mark.
+pub spec fn is_contender(
+  rival: Matching,
+  original: Figure,
+  drawn: Figure,
+  marks_to_spare: Int,
+) -> Bool {
+  original.shapes.size < 100
+    and settles(rival, original, drawn)
+    and marks_lost(original, drawn, rival.partners) <= marks_to_spare
+}
+
 fn choices_for(shape: Int, original: Figure, drawn: Figure) -> List<Choice> {
-  claim are_open(result, drawn)
+  claim are_choices_for(shape, result, original, drawn, [])
 
   wanted = original.shapes[shape]
 
@@ -59,16 +83,27 @@ fn choices_for(shape: Int, original: Figure, drawn: Figure) -> List<Choice> {
 
 // `unsettled` has the choices that are left for each original shape that `matching` hasn't reached.
 fn Search.explore(edit self, matching: Matching, penalty: Int, unsettled: [List<Choice>]) {
-  proved require matching.partners.size + unsettled.size == @original.shapes.size
   proved require every partner in matching.partners { is_eligible(partner, @drawn) }
-  proved require every choices in unsettled { are_open(choices, @drawn) }
-  proved require if @best is some(best) { settles(best.matching, @original, @drawn) }
+  proved require comes_to(
+    penalty,
+    spent(@original, @drawn, matching.partners),
+    matching.partners.size,
+  )
+  proved require are_left_after(matching.partners, unsettled, @original, @drawn)
+  proved require if @best is some(best) { is_sound(best, @original, @drawn) }
   claim identical(self, Search { ..old self, best: @best, steps: @steps })
-  claim @best is some(best) and settles(best.matching, @original, @drawn)
+  claim @best is some(best) and is_sound(best, @original, @drawn)
+  claim if old @best is some(before) { @best is some(best) and best.penalty <= before.penalty }
+  claim if @best is some(best) {
+    is_unbeaten(best.penalty, matching.partners, @original, @drawn, @marks_to_spare)
+  }
 
-  at_least =
-    penalty + unsettled.sum(choices => choices.min_by(choice => choice.penalty)?.penalty else 0)
+  at_least = penalty + unsettled.sum(choices => cheapest(choices))
   if @best is some(best) {
+    proof skipping_is_safe(
+      best.penalty, penalty, at_least, matching.partners, unsettled, @original, @drawn,
+      @marks_to_spare,
+    )
     if at_least >= best.penalty { return }
     if @steps > patience and @marks_lost(at_least) > @marks_to_spare { return }
   }
@@ -76,23 +111,63 @@ fn Search.explore(edit self, matching: Matching, penalty: Int, unsettled: [List<
   @steps += 1
 
   choices = unsettled.first() else {
+    proof skipping_is_safe(
+      penalty, penalty, at_least, matching.partners, unsettled, @original, @drawn, @marks_to_spare,
+    )
     @best = Solution { matching, penalty }
     return
   }
 
   cheapest_first = choices.sorted_by(choice => choice.penalty)
+  prove are_choices_for(matching.partners.size, choices, @original, @drawn, matching.partners)
+  prove are_choices_for(
+    matching.partners.size, cheapest_first, @original, @drawn, matching.partners,
+  )
+  prove offers(cheapest_first, none)
   for at, choice in cheapest_first {
     invariant identical(self, Search { ..old self, best: @best, steps: @steps })
+    invariant if old @best is some(before) {
+      @best is some(best) and best.penalty <= before.penalty
+    }
+
     invariant if @best is some(best) {
-      settles(best.matching, @original, @drawn)
+      is_sound(best, @original, @drawn)
     } else {
-      every tried in cheapest_first[..at] { tried.partner is not none }
+      every tried in cheapest_first[..at] {
+        tried.partner is not none and matching.partners.has(tried.partner)
+      }
+    }
+
+    invariant if @best is some(best) {
+      are_tried(
+        cheapest_first[..at],
+        best.penalty,
+        matching.partners,
+        @original,
+        @drawn,
+        @marks_to_spare,
+      )
     }
 
     longer = matching.followed_by(choice.partner) else continue
-    rest = @choices_after(matching.partners.size, choice.partner, unsettled[1..])
+    rest = @choices_after(matching, choice.partner, unsettled[1..])
     @explore(longer, penalty + choice.penalty, rest)
   }
+
+  proof choices_cover_everything(
+    @best?.penalty else 0,
+    matching.partners,
+    cheapest_first,
+    @original,
+    @drawn,
+    @marks_to_spare,
+  )
+}
+
+fn cheapest(choices: [Choice]) -> Int {
+  claim every choice in choices { result <= choice.penalty }
+
+  choices.min_by(choice => choice.penalty)?.penalty else 0
 }
 
 // A penalty leaves out the difference in the number of shapes, which no matching can change.
@@ -100,37 +175,80 @@ fn Search.marks_lost(self, penalty: Int) -> Int {
   penalty / one_mark + @drawn.shapes.size - @original.shapes.size
 }
 
-// What's left for the later shapes once this one has its partner. A choice now costs a mark more if
-// it would get its relation to this shape wrong.
+// What's left for the later shapes once the next one has this partner.
 fn Search.choices_after(
   self,
-  shape: Int,
+  matching: Matching,
   partner: Int?,
   later: [List<Choice>],
 ) -> List<List<Choice>> {
-  proved require every choices in later { are_open(choices, @drawn) }
-  claim result.size == later.size and every choices in result { are_open(choices, @drawn) }
-
-  var rest = later.list()
-  for offset, edit choices in rest {
-    wanted = @original.relation(shape, shape + 1 + offset)
-    choices.retain(choice => choice.partner is none or choice.partner != partner)
-    for edit choice in choices {
-      if @relation_drawn(partner, choice.partner) != wanted { choice.penalty += one_mark }
-    }
+  proved require every offset, choices in later {
+    are_choices_for(
+      matching.partners.size + 1 + offset,
+      choices,
+      @original,
+      @drawn,
+      matching.partners,
+    )
   }
 
-  rest
+  claim result.size == later.size
+  claim every offset, choices in result {
+    are_choices_for(
+      matching.partners.size + 1 + offset,
+      choices,
+      @original,
+      @drawn,
+      matching.partners + [partner],
+    )
+  }
+
+  List.filled_by(
+    later.size,
+    offset => @repriced(later[offset], matching.partners.size + 1 + offset, matching, partner),
+  )
+}
+
+// A choice now costs a mark more if it would get its relation to the newly settled shape wrong.
+fn Search.repriced(
+  self,
+  choices: [Choice],
+  shape: Int,
+  matching: Matching,
+  partner: Int?,
+) -> List<Choice> {
+  claim if are_choices_for(shape, choices, @original, @drawn, matching.partners) {
+    are_choices_for(shape, result, @original, @drawn, matching.partners + [partner])
+  }
+
+  wanted = @original.relation(matching.partners.size, shape)
+  var left = List<Choice>()
+  for at, choice in choices {
+    invariant every seen in choices[..at] {
+      if seen.partner is none or seen.partner != partner { offers(left, seen.partner) }
+    }
+
+    invariant if are_choices_for(shape, choices, @original, @drawn, matching.partners) {
+      every kept in left {
+        is_eligible(kept.partner, @drawn)
+          and comes_to(
+            kept.penalty,
+            price(@original, @drawn, matching.partners + [partner], shape, kept.partner),
+            1,
+          )
+      }
+    }
+
+    if partner is not none and choice.partner == partner { continue }
+    extra = if @relation_drawn(partner, choice.partner) == wanted { 0 } else { one_mark }
+    left.push(Choice { partner: choice.partner, penalty: choice.penalty + extra })
+  }
+
+  left
 }
 
 // A shape that wasn't drawn is linked to nothing.
 fn Search.relation_drawn(self, first: Int?, second: Int?) -> Relation {
   (some(one), some(other)) = (first, second) else return :apart
   @drawn.relation(one, other)
-}
-
-// A shape can always go without a partner, so the search never comes to a dead end.
-spec fn are_open(choices: [Choice], drawn: Figure) -> Bool {
-  (any choice in choices { choice.partner is none })
-    and every choice in choices { is_eligible(choice.partner, drawn) }
 }
