@@ -49,6 +49,43 @@ fn fewest_lost(original: Figure, drawn: Figure, matching: Matching) -> Int {
   longer.map(next => fewest_lost(original, drawn, next)).min() else panic("none is always a choice")
 }
 
+// A second model, for papers with too many matchings to mark them all. It counts for itself, and
+// gives up on a matching only when the shapes that it has settled have used up the allowance.
+fn can_lose_at_most(allowance: Int, original: Figure, drawn: Figure, partners: List<Int?>) -> Bool {
+  shape = partners.size
+  unmatched = drawn.shapes.size - partners.count(partner => partner is not none)
+  sure_strays = max(unmatched - (original.shapes.size - shape), 0)
+  if sure_strays > allowance { return false }
+  if shape == original.shapes.size { return true }
+
+  for partner, found in drawn.shapes {
+    if found.kind == :smudge or partners.has(partner) { continue }
+    var lost = Int(found.kind != original.shapes[shape].kind)
+    for earlier, other in partners {
+      relation = other.map(it => drawn.relation(partner, it)) else :apart
+      lost += Int(relation != original.relation(shape, earlier))
+    }
+
+    if can_lose_at_most(allowance - lost, original, drawn, partners + [partner]) { return true }
+  }
+
+  links = List.filled_by(shape, earlier => Int(original.are_linked(shape, earlier))).sum()
+  can_lose_at_most(allowance - 1 - links, original, drawn, partners + [none])
+}
+
+// A copy with a few shapes changed, left out or added, which puts it near the pass mark.
+fn botched(diagram: [Stroke], edit rng: Rng) -> List<Stroke> {
+  // Turning it over stops the search from finding the best matching by nearness alone.
+  var strokes = redrawn(diagram, point => Point(1000.0 - point.x, 1000.0 - point.y))
+  for _ in 0..rng.below(3) { strokes.remove(rng.below(strokes.size)) }
+  for _ in 0..rng.below(3) { strokes.push(any_shape(edit rng)) }
+  strokes
+}
+
+fn marked_in_haste(original: Figure, drawn: Figure, spare: Int) -> Marking {
+  mark_as_matched(original, drawn, best_matching(original, drawn, spare, patience: 0))
+}
+
 test "a true copy gets a mark for each shape and link" {
   marking = marking_of([circle, spoke, crook])
   expect (marking.marks(), marking.out_of, marking.grade()) == (5, 5, :distinction)
@@ -113,6 +150,40 @@ test "no other matching would lose fewer marks" (candidate: Candidate) {
   original = figure(invent(:gremlin, candidate))
   drawn = figure(List.filled_by(rng.below(7), _ => any_shape(edit rng)))
   expect mark(original, drawn).costs.sum() == fewest_lost(original, drawn, Matching())
+}
+
+test "on any paper, stopping early costs a passing drawing nothing" (
+  paper: Paper,
+  candidate: Candidate,
+) {
+  set_time_limit(2m)
+  var rng = random.new(candidate)
+  diagram = invent(paper, candidate)
+  (original, drawn) = (figure(diagram), figure(botched(diagram, edit rng)))
+  spare = worth(original) / 4
+  for marking in [mark(original, drawn), marked_in_haste(original, drawn, spare)] {
+    lost = marking.costs.sum()
+    expect can_lose_at_most(lost, original, drawn, [])
+    expect not can_lose_at_most(min(lost - 1, spare), original, drawn, [])
+  }
+}
+
+test "a drawing that only just passes does so, though the first matching found would fail" {
+  (paper, candidate) = each(
+    (Paper.imp, 26),
+    (Paper.gremlin, 4),
+    (Paper.fiend, 4),
+    (Paper.horror, 4),
+    (Paper.duke, 7),
+    (Paper.archdemon, 7),
+  )
+  var rng = random.new(candidate)
+  diagram = invent(paper, candidate)
+  (original, drawn) = (figure(diagram), figure(botched(diagram, edit rng)))
+  expect marked_in_haste(original, drawn, 0).grade() == :resit
+
+  marking = marked_in_haste(original, drawn, worth(original) / 4)
+  expect marking.marks() == marking.pass_mark() and mark(original, drawn).grade() == :pass
 }
 
 test "a slate full of bars that all cross is marked without trying every matching" {

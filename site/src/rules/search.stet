@@ -15,7 +15,7 @@ const one_mark = 100 * farthest
 
 // A scribble can be matched in millions of equally bad ways. So after this many steps, the search
 // only goes on looking for matchings that are good enough to pass.
-const patience = 3000
+const usual_patience = 3000
 
 // One way to settle an original shape, and what it would add to the penalty.
 data Choice { partner: Int?, penalty: Int }
@@ -27,11 +27,17 @@ data Search {
   original: read Figure,
   drawn: read Figure,
   marks_to_spare: Int,
+  patience: Int,
   best: Solution? = none,
   steps: Int = 0,
 }
 
-pub fn best_matching(original: Figure, drawn: Figure, marks_to_spare: Int) -> Matching {
+pub fn best_matching(
+  original: Figure,
+  drawn: Figure,
+  marks_to_spare: Int,
+  patience: Int = usual_patience,
+) -> Matching {
   claim settles(result, original, drawn)
   claim every rival: Matching {
     if is_contender(rival, original, drawn, marks_to_spare) {
@@ -43,7 +49,7 @@ pub fn best_matching(original: Figure, drawn: Figure, marks_to_spare: Int) -> Ma
     spending_follows_the_scheme(rival, original, drawn)
   }
 
-  var search = Search { original, drawn, marks_to_spare }
+  var search = Search { original, drawn, marks_to_spare, patience }
   search.explore(
     Matching(),
     0,
@@ -105,7 +111,7 @@ fn Search.explore(edit self, matching: Matching, penalty: Int, unsettled: [List<
       @marks_to_spare,
     )
     if at_least >= best.penalty { return }
-    if @steps > patience and @marks_lost(at_least) > @marks_to_spare { return }
+    if @steps > @patience and @marks_lost(at_least) > @marks_to_spare { return }
   }
 
   @steps += 1
