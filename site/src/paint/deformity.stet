@@ -10,9 +10,14 @@ import ./pen { Pen, disc, isolated, oval }
 pub const body_center = Point(0.0, -136.0)
 pub const body_radii = Point(86.0, 114.0)
 
+pub const tag_radius = 9.5
+
 // These are degrees clockwise from the top of the head. The proper horns are at 30 on each side.
-const head_sites = [0.0, -52.0, 52.0, -16.0, 16.0, -41.0, 41.0, -63.0, 63.0]
+const head_sites = [0.0, -52.0, 52.0, -16.0, 16.0, -40.0, 40.0, -64.0, 64.0]
 const flank_sites = [-76.0, 78.0, -104.0, 106.0, -128.0, 128.0, -90.0, 92.0]
+
+// Once a zone is full, each further row squeezes in this many degrees from the first.
+const row_shifts = [0.0, 6.0, 3.0, -3.0]
 
 const belly_sites = [
   Point(-34.0, -58.0), Point(35.0, -56.0), Point(-62.0, -136.0), Point(63.0, -134.0),
@@ -20,7 +25,10 @@ const belly_sites = [
 ]
 
 // Where a deformity is rooted, and how far it leans clockwise from upright.
-data Site { root: Point, lean: F64 }
+data Site { root: Point, lean: F64, row: Int = 0 }
+
+// What grows there stands a little more upright.
+fn Site.tilt(self) -> F64 { @lean * 0.85 }
 
 fn site_of(deformity: Deformity) -> Site {
   if deformity.feature.zone == :belly {
@@ -28,22 +36,23 @@ fn site_of(deformity: Deformity) -> Site {
   }
 
   sites = if deformity.feature.zone == :head { head_sites[..] } else { flank_sites[..] }
-
-  // Once a zone is full, the next ones squeeze in beside the first.
-  lean = (sites[deformity.site % sites.size] + F64(deformity.site / sites.size) * 5.5).to_radians()
+  row = deformity.site / sites.size % row_shifts.size
+  lean = (sites[deformity.site % sites.size] + row_shifts[row]).to_radians()
   Site {
     root: body_center.plus(Point(lean.sin() * body_radii.x, -lean.cos() * body_radii.y)),
     lean,
+    row,
   }
 }
 
-// Where to pin the number of the deformity's note.
+// Where to pin the number of the deformity's note. Each row's numbers are farther out than the
+// last.
 pub fn tag_place(deformity: Deformity) -> Point {
   site = site_of(deformity)
   if deformity.feature.zone == :belly {
-    site.root.plus(Point(15, 13))
+    site.root.plus(Point(if site.root.x > 50.0 { -15.0 } else { 15.0 }, 13))
   } else {
-    site.root.step(site.lean - pi / 2.0, 4)
+    site.root.step(site.lean - pi / 2.0, 4).step(site.tilt() - pi / 2.0, F64(site.row) * 24.0)
   }
 }
 
@@ -54,7 +63,7 @@ pub fn paint_deformity(pen: Pen, deformity: Deformity, skin: Skin, growth: F64, 
   sway = if deformity.feature is :horn | :hole { 0.0 } else { (own_time * 2.2).sin() * 0.09 }
   isolated(pen, () => {
     pen.translate(site.root.x, site.root.y)
-    pen.rotate(site.lean * 0.85 + sway)
+    pen.rotate(site.tilt() + sway)
     pen.scale(if site.lean > 0.0 { -growth } else { growth }, growth)
     paint_feature(pen, deformity.feature, skin, own_time)
   })

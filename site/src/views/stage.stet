@@ -7,7 +7,7 @@ import ../paint/chamber {
   paint_waiting_eyes,
 }
 import ../paint/creature { Creature }
-import ../paint/deformity { tag_place }
+import ../paint/deformity { tag_place, tag_radius }
 import ../paint/markup { numeral }
 import ../paint/pen { Pen, fresh_pen, isolated }
 import ../rules/geometry { Point }
@@ -84,7 +84,7 @@ fn paint_demon(pen: Pen, ages: Ages, seconds: F64) {
   pen.scale(size, size * (1.0 + (seconds * 2.0).sin() * 0.012))
   @creature.paint(pen, seconds, i => spring(ages.deformities[i]) * emphasis(exam.notes[i].number))
   for note in exam.notes {
-    numeral(pen, note.number, tag_place(note.deformity), 9.5 * emphasis(note.number))
+    numeral(pen, note.number, tag_place(note.deformity), tag_radius * emphasis(note.number))
   }
 }
 
