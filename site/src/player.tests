@@ -1,15 +1,16 @@
 // What page tests do as a player, and how they look at the slate.
 import test_tabs { BrowserTab, TestColor, becomes_true, css, open_blank_tab }
 import ./rules/hands { bar, octagon, through }
+import ./rules/paper { Candidate, Paper }
 import ./rules/stroke { Stroke }
 
 pub const slate = css("#slate")
 
-// This diagram has a large ring, a bar right across it, and a hook that crosses it.
-pub fn open_exam() -> BrowserTab {
+// The usual diagram has a large ring, a bar right across it, and a hook that crosses it.
+pub fn open_exam(paper: Paper = :imp, candidate: Candidate = 1) -> BrowserTab {
   tab = open_blank_tab()
   tab.set_frame_rate(4)
-  tab.visit("/?paper=imp&candidate=1")
+  tab.visit("/?paper={paper.name}&candidate={candidate}")
   tab
 }
 
@@ -28,8 +29,8 @@ pub const rough_ring = octagon(400, 400, 200)
 pub const rough_bar = bar(205, 400, 605, 405)
 pub const rough_hook = through([(400, 500), (400, 800), (350, 850), (300, 790)])
 
-pub fn start_drawing() -> BrowserTab {
-  tab = open_exam()
+pub fn start_drawing(paper: Paper = :imp, candidate: Candidate = 1) -> BrowserTab {
+  tab = open_exam(paper: paper, candidate: candidate)
   tab.click("Show the diagram")
   tab.click("I have it")
   tab
