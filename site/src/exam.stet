@@ -48,6 +48,17 @@ pub live yearbook = if @phase == :summoned and not @is_all_told {
 // The paper to go on to, once this one has been passed.
 pub live next_paper = if @grade is some(:pass | :distinction) { @paper.next() } else { none }
 
+// The notes on show are the verdict's, and once the grade is given, none is left out.
+tested claim if @verdict is some(told) {
+  told.notes.first_items(@notes.size) == @notes and (not @is_all_told or @notes == told.notes)
+} else {
+  @notes.is_empty() and not @is_all_told
+}
+
+// A verdict lasts only while its demon is there, and nobody can be drawing then.
+tested claim (@verdict is not none) == (@phase == :summoned)
+tested claim @phase == :drawing or (chalking.gesture is none and chalking.redoing is none)
+
 fn linked_candidate() -> Candidate? { Candidate.of(try (try router.query("candidate")).to_int()) }
 fn any_candidate() -> Candidate { Random.below(candidate_count) }
 

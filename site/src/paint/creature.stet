@@ -14,12 +14,21 @@ pub data Creature { candidate: Candidate, deformities: List<Deformity>, grade: G
 
 // `growth` gives the size of each deformity, by its position in the list.
 pub fn Creature.paint(self, pen: Pen, seconds: F64, growth: fn(Int) -> F64) {
+  // Each of its deformities is painted once, and no others are.
+  claim paint_deformity.calls.size == @deformities.size
+  claim every listed in @deformities { paint_deformity(deformity: listed) called }
+
   skin = skin_of(@candidate)
   if not @deformities.any(deformity => deformity.feature == :tail) {
     paint_proper_tail(pen, skin, seconds)
   }
 
   for i, deformity in reverse @deformities {
+    invariant paint_deformity.calls.size == @deformities[i..].count(it => it.feature.zone != :belly)
+    invariant every done in @deformities[i..] {
+      done.feature.zone == :belly or paint_deformity(deformity: done) called
+    }
+
     if deformity.feature.zone != :belly {
       paint_deformity(pen, deformity, skin, growth(i), seconds)
     }
@@ -31,6 +40,12 @@ pub fn Creature.paint(self, pen: Pen, seconds: F64, growth: fn(Int) -> F64) {
   paint_uniform(pen, @candidate)
   paint_arms(pen, skin, @grade)
   for i, deformity in @deformities {
+    invariant paint_deformity.calls.size
+      == i + @deformities[i..].count(it => it.feature.zone != :belly)
+    invariant every at, listed in @deformities {
+      (at >= i and listed.feature.zone == :belly) or paint_deformity(deformity: listed) called
+    }
+
     if deformity.feature.zone == :belly {
       paint_deformity(pen, deformity, skin, growth(i), seconds)
     }

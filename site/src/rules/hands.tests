@@ -21,7 +21,8 @@ pub fn hook(x: F64, y: F64, neck_x: F64, neck_y: F64) -> Stroke {
 }
 
 // Twelve bars through one point.
-pub const star: List<Stroke> = List.filled_by(12, i => bar(20.0 + F64(i) * 80.0, 20, 980.0 - F64(i) * 80.0, 980))
+pub const star: List<Stroke> =
+  List.filled_by(12, i => bar(20.0 + F64(i) * 80.0, 20, 980.0 - F64(i) * 80.0, 980))
 
 pub fn through(corners: [(F64, F64)]) -> Stroke {
   stroke_along(corners.map(((x, y)) => Point(x, y)))
