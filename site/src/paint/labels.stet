@@ -2,6 +2,7 @@
 import math { tau }
 import ../rules/drawing { Drawing }
 import ../rules/geometry { Point }
+import ../rules/stroke { slate_size }
 import ../rules/wording { name_of }
 
 const line_height = 50.0
@@ -27,9 +28,15 @@ pub fn Clutter.new(drawing: Drawing) -> Clutter {
 pub fn Clutter.add(edit self, points: [Point]) { @chalk.extend(points) }
 
 // Chooses the middle of a label at one of these gaps from a path, and keeps later labels off it.
+// If all those places are taken, it goes farther out.
 pub fn Clutter.place(edit self, path: [Point], half_width: F64, gaps: [F64]) -> Point {
   berths = gaps.flat_map(gap => berths_beside(path, half_width, gap))
   best = berths.max_by(berth => @merit(berth)) else panic("a label needs at least one gap")
+  farther = gaps[gaps.size - 1] + line_height
+  if @taken.any(other => best.overlaps(other)) and farther < F64(slate_size) {
+    return @place(path, half_width, [farther])
+  }
+
   @taken.push(best)
   best.center
 }

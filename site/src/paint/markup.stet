@@ -48,15 +48,16 @@ pub fn plan_corrections(verdict: Verdict, original: Drawing, attempt: Drawing) -
   corrections
 }
 
-pub fn Correction.paint(self, pen: Pen) {
+pub fn Correction.paint_marks(self, pen: Pen) {
   for path in @marks.solid { chalk_line(pen, path, red_chalk, width: 6.0) }
   dashed_line(pen, @marks.dotted, red_chalk, 5)
   write(pen, @marks.words, @center.plus(Point(24, 0)), 34, red_chalk)
   @paint_leader(pen)
-  numeral(pen, @number, @numeral_place(), 21)
 }
 
-fn Correction.numeral_place(self) -> Point {
+pub fn Correction.paint_number(self, pen: Pen) { numeral(pen, @number, @numeral_place(), 21) }
+
+pub fn Correction.numeral_place(self) -> Point {
   @center.minus(Point(half_width_of(@marks.words) * 1.1, 0))
 }
 

@@ -1,15 +1,13 @@
 import ../rules/diagram { invent }
+import ../rules/geometry { path_of }
+import ../rules/hands { star }
 import ../rules/paper { Candidate, Paper }
+import ../rules/stencil { stroke_along }
 import ../rules/stroke { Stroke }
 import ../rules/wording { readings_of, remark_on }
 
-test "every correction's number can be read, even on a copy of the wrong diagram" (
-  shown: Paper,
-  drawn: Paper,
-  candidate: Candidate,
-) {
-  set_time_limit(2m)
-  (original, attempt) = (Drawing(invent(shown, candidate)), Drawing(invent(drawn, candidate / 2)))
+fn expect_readable_numbers(shown: [Stroke], drawn: [Stroke]) {
+  (original, attempt) = (Drawing(shown), Drawing(drawn))
   verdict = Verdict(original, attempt)
   places =
     plan_corrections(verdict, original, attempt).map(correction => correction.numeral_place())
@@ -18,6 +16,20 @@ test "every correction's number can be read, even on a copy of the wrong diagram
     expect 20.0 < place.x < 980.0 and 20.0 < place.y < 980.0
     expect places[..i].all(other => other.distance(place) > 40.0)
   }
+}
+
+test "every correction's number can be read, even on a copy of the wrong diagram" (
+  shown: Paper,
+  drawn: Paper,
+  candidate: Candidate,
+) {
+  set_time_limit(2m)
+  expect_readable_numbers(invent(shown, candidate), invent(drawn, candidate / 2))
+}
+
+test "every correction's number can be read when all the mistakes are in one place" {
+  cornered = star.map(stroke => stroke_along(path_of(stroke).map(point => point.times(0.1))))
+  expect_readable_numbers(invent(:archdemon, 77), each(star, cornered))
 }
 
 test "any scrawl can be read, marked and corrected" (strokes: List<Stroke>) {

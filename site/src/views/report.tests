@@ -1,8 +1,11 @@
 import test_tabs { BrowserTab, css, role, wait }
+import ../paint/markup { plan_corrections }
 import ../player {
   color_on_slate, draw, has_chalk, rough_bar, rough_hook, rough_ring, start_drawing, summon,
 }
-import ../rules/hands { bar, octagon, through }
+import ../rules/diagram { invent }
+import ../rules/drawing { Drawing }
+import ../rules/hands { bar, octagon, star, through }
 
 with test_tabs
 
@@ -81,6 +84,23 @@ test "the demon dots in a missing shape at the size and place of the drawing" {
   draw(tab, [octagon(280, 243, 160), through([(218, 304), (118, 404), (85, 395), (87, 354)])])
   summon(tab)
   expect is_red_along(tab, 200, 243) and is_red_along(tab, 380, 243)
+}
+
+test "where corrections are crowded, none is chalked over another's number" {
+  set_time_limit(2m)
+  tab = start_drawing(paper: :archdemon, candidate: 77)
+  draw(tab, star)
+  summon(tab)
+  (original, attempt) = (Drawing(invent(:archdemon, 77)), Drawing(star))
+  for correction in plan_corrections(Verdict(original, attempt), original, attempt) {
+    for down in [-17.0, 18.0] {
+      for across in [-5.0, 0.0, 5.0] {
+        place = correction.numeral_place()
+        color = color_on_slate(tab, place.x + across, place.y + down)
+        expect (color.r, color.g, color.b, color.a) == (185, 46, 32, 255)
+      }
+    }
+  }
 }
 
 test "pointing at a note dims the shapes that it isn't about" {

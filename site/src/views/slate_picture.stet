@@ -49,10 +49,17 @@ fn paint_corrected(pen: Pen) {
     shape => picked is some(shapes) and not shapes.has(shape),
   )
   if exam.grade == :distinction { paint_approval(pen) }
+
+  // The numbers go on last, so that nothing is chalked over them.
+  paint_corrections(pen, correction => correction.paint_marks(pen))
+  paint_corrections(pen, correction => correction.paint_number(pen))
+}
+
+fn paint_corrections(pen: Pen, paint: fn(Correction)) {
   for i, note in exam.notes {
     isolated(pen, () => {
       if exam.spotlight is some(number) and number != note.number { pen.global_alpha = 0.15 }
-      @corrections[i].paint(pen)
+      paint(@corrections[i])
     })
   }
 }
