@@ -1,8 +1,6 @@
 import ../rules/diagram { invent }
-import ../rules/geometry { path_of }
-import ../rules/hands { star }
+import ../rules/hands { shrunk, star }
 import ../rules/paper { Candidate, Paper }
-import ../rules/stencil { stroke_along }
 import ../rules/stroke { Stroke }
 import ../rules/wording { readings_of, remark_on }
 
@@ -28,7 +26,7 @@ test "every correction's number can be read, even on a copy of the wrong diagram
 }
 
 test "every correction's number can be read when all the mistakes are in one place" {
-  cornered = star.map(stroke => stroke_along(path_of(stroke).map(point => point.times(0.1))))
+  cornered = star.map(stroke => shrunk(stroke, 0.1))
   expect_readable_numbers(invent(:archdemon, 77), each(star, cornered))
 }
 

@@ -28,6 +28,20 @@ pub fn through(corners: [(F64, F64)]) -> Stroke {
   stroke_along(corners.map(((x, y)) => Point(x, y)))
 }
 
+// A ring that begins anywhere, and falls short or goes on past its start without quite meeting it.
+pub fn careless_ring(center: Point, radius: F64, edit rng: Rng) -> Stroke {
+  (start, laps, drift) = (rng.float(), 0.95 + rng.float() * 0.3, (rng.float() - 0.5) * 0.24)
+  stroke_along(List.filled_by(61, i => {
+    share = F64(i) / 60.0
+    center.step((start + share * laps) * tau, radius * (1.0 + drift * (share - 0.5)))
+  }))
+}
+
+// The stroke as it would be drawn smaller, and rounded to the slate's grid.
+pub fn shrunk(stroke: Stroke, scale: F64) -> Stroke {
+  stroke_along(path_of(stroke).map(point => point.times(scale)))
+}
+
 // The stroke as a person might copy it: with a slow wander, a tremor, and from either end.
 pub fn shaky(stroke: Stroke, edit rng: Rng) -> Stroke {
   var path = in_even_steps(path_of(stroke), 60)

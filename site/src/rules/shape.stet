@@ -1,8 +1,6 @@
 // Recognizes a stroke as a ring, a bar or a hook. It's generous, since neatness isn't examined.
-import math { tau }
-import ./geometry {
-  Point, area_of, center_of, in_even_steps, length_of, path_of, turn_between, width_of,
-}
+import ./geometry { Point, area_of, in_even_steps, length_of, path_of, turn_between, width_of }
+import ./lap { best_lap }
 import ./sketch { Trace, trace_of }
 import ./stroke { Frame, Stroke }
 
@@ -31,9 +29,9 @@ const longest_detour = 1.15
 pub fn recognize(trace: Trace) -> Shape {
   path = in_even_steps(path_of(trace.alone), outline_steps)
   outline = in_even_steps(path_of(trace.placed), outline_steps)
-  (start, end) = best_lap(path)
-  if is_ring(path, closed(path[start..=end])) {
-    return Shape { kind: :ring, outline: closed(outline[start..=end]) }
+  lap = best_lap(path)
+  if is_ring(path, lap.cut_from(path)) {
+    return Shape { kind: :ring, outline: lap.cut_from(outline) }
   }
 
   Shape { kind: if is_bar(path) { :bar } else if is_hook(path) { :hook } else { :smudge }, outline }
@@ -47,26 +45,6 @@ pub proof fn kind_ignores_other_strokes(stroke: Stroke, frame: Frame, other_fram
   }
 }
 
-fn closed(path: [Point]) -> List<Point> { path.list() + [path[0]] }
-
-// People often draw a ring more than once round. This gives the first and last points of the one
-// lap that comes closest to closing, or of the whole path if it never gets round.
-fn best_lap(path: [Point]) -> (Int, Int) {
-  center = center_of(path)
-  var swept: List<F64> = [0.0]
-  for i in 1..path.size {
-    swept.push(swept[i - 1] + turn_between(center.heading(path[i - 1]), center.heading(path[i])))
-  }
-
-  var laps = List<(Int, Int)>()
-  for start in 0..path.size {
-    steps = swept[start..].find_where(angle => (angle - swept[start]).abs() >= tau) else continue
-    laps.push((start, start + steps - 1))
-  }
-
-  laps.min_by(((start, end)) => path[start].distance(path[end])) else (0, path.size - 1)
-}
-
 fn is_ring(path: [Point], lap: [Point]) -> Bool {
   // For a circle this is the diameter, and it shrinks toward nothing as a loop is flattened.
   girth = 4.0 * area_of(lap) / length_of(lap)
@@ -74,6 +52,13 @@ fn is_ring(path: [Point], lap: [Point]) -> Bool {
   girth > length_of(lap) / 8.0
     and gap < girth * widest_gap
     and path.all(point => point.distance_from(lap) < girth * widest_gap)
+    and not is_spiral(path, lap, girth)
+}
+
+// A spiral may keep near its middle lap, but it's long, and strays from that lap at both ends.
+fn is_spiral(path: [Point], lap: [Point], girth: F64) -> Bool {
+  strays = path[0].distance_from(lap) + path[path.size - 1].distance_from(lap)
+  length_of(path) > length_of(lap) * 1.5 and strays > girth * 0.5
 }
 
 fn is_bar(path: [Point]) -> Bool {

@@ -1,5 +1,6 @@
+import math { tau }
 import random
-import ./hands { bar, hook, ring, shaky, through }
+import ./hands { bar, careless_ring, hook, ring, shaky, shrunk, through }
 import ./sketch { Sketch }
 import ./stencil { arc, stroke_along }
 
@@ -23,6 +24,26 @@ test "a ring may be left a little open, or go round again" {
 
 test "a ring that went round twice has an outline that goes round once" {
   expect length_of(shape_of(laps(2.0)).outline).is_near(3141.0, 60.0)
+}
+
+test "a ring that overlaps itself keeps its outline when it's shrunk, or drawn from its other end" {
+  for seed in 0..300 {
+    var rng = random.new(seed)
+    stroke = shaky(careless_ring(middle, 430.0, edit rng), edit rng)
+    outline = shape_of(stroke).outline
+    expect shape_of(stroke.reversed()).outline.all(point => point.distance_from(outline) < 0.001)
+
+    // A step of the grid is now four of the outline's units.
+    expect shape_of(shrunk(stroke, 0.3)).outline.all(point => point.distance_from(outline) < 12.0)
+  }
+}
+
+test "a flick at either end of a ring isn't part of its outline" {
+  circle = arc(middle, 200.0, 0.0, 1.1 * tau)
+  stroke = stroke_along(circle + [middle.step(0.15 * tau, 260.0)])
+  shape = shape_of(each(stroke, stroke.reversed()))
+  expect shape.kind == :ring
+  expect shape.outline.all(point => point.distance(Point(487.0, 487.0)).is_near(487.0, 15.0))
 }
 
 test "anything that encloses is a ring, however it's shaped" {
