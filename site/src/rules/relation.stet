@@ -53,7 +53,10 @@ pub fn Meeting.new(first: Shape, second: Shape) -> Meeting {
   } else if first.kind == :ring {
     (back.overshoot(), if back.is_mostly_beyond() { Relation.encloses } else { Relation.apart })
   } else {
-    (min(there.overshoot(), back.overshoot()), Relation.apart)
+    // If each one's tip pokes through the other, both are divided, but neither goes far past.
+    reach =
+      there.contacts.map(at => min(shorter_arm(first, at), shorter_arm(second, at))).max() else 0.0
+    (min(min(there.overshoot(), back.overshoot()), reach), Relation.apart)
   }
 
   Meeting {
@@ -88,6 +91,13 @@ pub fn Meeting.place(self) -> Point { @nearest.0.toward(@nearest.1, 0.5) }
 fn slack_between(first: Shape, second: Shape) -> F64 {
   (one, other) = (width_of(first.outline), width_of(second.outline))
   min((one * other).sqrt() * 0.1, min(one, other) * 0.23)
+}
+
+// How far a line gets from a point on it, on the side where that's less.
+fn shorter_arm(line: Shape, from: Point) -> F64 {
+  distances = line.outline.map(point => point.distance(from))
+  nearest = distances.find_min_by(distance => distance) else panic("an outline is never empty")
+  min(distances[..=nearest].max() else 0.0, distances[nearest..].max() else 0.0)
 }
 
 fn could_enclose(outer: Shape, inner: Shape) -> Bool {

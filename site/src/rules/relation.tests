@@ -1,5 +1,5 @@
 import ./figure { Figure }
-import ./hands { bar, hook, ring }
+import ./hands { bar, hook, ring, through }
 import ./shape { recognize }
 import ./sketch { Sketch, traces_of }
 import ./stroke { Stroke }
@@ -53,6 +53,13 @@ test "a hook whose crook only grazes a bar touches it" {
   crook = hook(500, 800, 500, 400)
   expect relate(crook, bar(300, 362, 800, 362)) == :touches
   expect relate(crook, bar(300, 600, 800, 600)) == :crosses
+}
+
+test "two shapes that each just overshoot the other touch, unless they also cross" {
+  // The hook's tip comes down on the bar, and the bar's end runs into the hook's shank.
+  crook = through([(200, 900), (200, 200), (500, 200), (500, each(495.0, 505.0))])
+  expect relate(bar(each(205.0, 195.0), 500, 900, 500), crook) == :touches
+  expect relate(bar(50, 500, 900, 500), crook) == :crosses
 }
 
 test "only a ring can enclose" {
