@@ -29,6 +29,12 @@ pub fn Yearbook.add(edit self, portrait: Portrait) {
   claim every paper: Paper { Int(@best_grade(paper)) >= Int(old @best_grade(paper)) }
   claim Int(@best_grade(portrait.paper)) >= Int(portrait.grade)
 
+  // Nor is one given that hasn't been earned.
+  claim every paper: Paper {
+    @best_grade(paper) == old @best_grade(paper)
+      or (paper == portrait.paper and @best_grade(paper) == portrait.grade)
+  }
+
   if portrait.grade == :pass { @passes.push_unique(portrait.paper) }
   if portrait.grade == :distinction { @distinctions.push_unique(portrait.paper) }
   @portraits.insert(0, portrait)
