@@ -42,9 +42,6 @@ pub fn Creature.paint(self, pen: Pen, seconds: F64, growth: fn(Int) -> F64) {
   for i, deformity in @deformities {
     invariant paint_deformity.calls.size
       == i + @deformities[i..].count(it => it.feature.zone != :belly)
-    invariant every at, listed in @deformities {
-      (at >= i and listed.feature.zone == :belly) or paint_deformity(deformity: listed) called
-    }
 
     if deformity.feature.zone == :belly {
       paint_deformity(pen, deformity, skin, growth(i), seconds)

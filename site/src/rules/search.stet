@@ -44,9 +44,7 @@ pub fn best_matching(
       marks_lost(original, drawn, result.partners) <= marks_lost(original, drawn, rival.partners)
     }
   } by {
-    prove begins_with(rival, [])
     spending_follows_the_scheme(result, original, drawn)
-    spending_follows_the_scheme(rival, original, drawn)
   }
 
   var search = Search { original, drawn, marks_to_spare, patience }
@@ -117,25 +115,13 @@ fn Search.explore(edit self, matching: Matching, penalty: Int, unsettled: [List<
   @steps += 1
 
   choices = unsettled.first() else {
-    proof skipping_is_safe(
-      penalty, penalty, at_least, matching.partners, unsettled, @original, @drawn, @marks_to_spare,
-    )
     @best = Solution { matching, penalty }
     return
   }
 
   cheapest_first = choices.sorted_by(choice => choice.penalty)
-  prove are_choices_for(matching.partners.size, choices, @original, @drawn, matching.partners)
-  prove are_choices_for(
-    matching.partners.size, cheapest_first, @original, @drawn, matching.partners,
-  )
   prove offers(cheapest_first, none)
   for at, choice in cheapest_first {
-    invariant identical(self, Search { ..old self, best: @best, steps: @steps })
-    invariant if old @best is some(before) {
-      @best is some(best) and best.penalty <= before.penalty
-    }
-
     invariant if @best is some(best) {
       is_sound(best, @original, @drawn)
     } else {

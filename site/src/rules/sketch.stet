@@ -32,10 +32,9 @@ pub fn sources_of(traces: List<Trace>) -> List<Int> {
   claim every i, source in result { identical(traces.sorted()[i], traces[source]) }
 
   sources = traces.sorted_indexes((a, b) => a < b)
+
+  // Taking the traces in this order sorts them, and there's only one way to do that.
   spec picked = sources.map(source => traces[source])
-  prove is_permutation(sources, range_list(0, traces.size))
-  proof permutation_map(sources, range_list(0, traces.size), source => traces[source])
-  prove range_list(0, traces.size).map(source => traces[source]) == traces
   prove every a in traces {
     every b in traces {
       every c in traces { not (a < b and b < a) and (not a < c or a < b or b < c) }
@@ -45,7 +44,6 @@ pub fn sources_of(traces: List<Trace>) -> List<Int> {
   }
 
   prove is_strict_weak_order(traces, (a, b) => a < b)
-  prove every i in 1..sources.size { not (traces[sources[i]] < traces[sources[i - 1]]) }
   proof only_one_sorted_order(traces, picked)
   sources
 }

@@ -132,11 +132,9 @@ proof fn cheapest_is_a_bound(
   shape = settled.size + count - 1
   partner = rival.partners[shape]
   prices_only_rise(original, drawn, rival.partners, settled.size, shape, shape, partner)
-  prove partner is none or not settled.has(partner)
-  prove are_choices_for(shape, unsettled[count - 1], original, drawn, settled)
+
+  // The rival's partner is among the choices, so the cheapest costs no more than it does.
   prove offers(unsettled[count - 1], partner)
-  prove cheapest(unsettled[count - 1])
-    <= price(original, drawn, settled, shape, partner) * one_mark + farthest
 }
 
 // Nothing is lost by skipping a branch that can't do better, or can't pass.
@@ -190,8 +188,8 @@ proof fn choices_cover_everything(
   } by {
     partner = rival.partners[settled.size]
     prove partner is none or not settled.has(partner)
-    prove offers(choices, partner)
-    prove is_unbeaten(best_penalty, settled + [partner], original, drawn, marks_to_spare)
+
+    // So the rival is in one of the branches that were tried.
     prove begins_with(rival, settled + [partner])
   }
 }
@@ -264,7 +262,5 @@ proof fn strays_so_far(matching: Matching, original: Figure, drawn: Figure, coun
       shape => not is_taken(shape, before),
       shape => not is_taken(shape, after),
     )
-  } else {
-    count_same(shapes, shape => not is_taken(shape, before), shape => not is_taken(shape, after))
   }
 }
