@@ -1,7 +1,9 @@
 import test_tabs { BrowserTab, css, role, wait }
 import ./player {
-  draw, has_chalk, open_exam, rough_bar, rough_hook, rough_ring, start_drawing, summon,
+  drag_through, draw, has_chalk, open_exam, rough_bar, rough_hook, rough_ring, start_drawing,
+  summon,
 }
+import ./rules/geometry { Point }
 import ./rules/hands { bar }
 
 with test_tabs
@@ -37,6 +39,31 @@ test "a resit stays on the same paper, with someone new" {
   expect tab.is_visible("Paper 1: Imp") and speaker != ["Agatha Gloomwick"]
   tab.reload()
   expect tab.texts(css(".speech strong")) == speaker
+}
+
+test "the same movements of the mouse get the same grade, wherever they're made" {
+  set_time_limit(2m)
+
+  // These are pixels. The hook's overshoot is at the very edge of its allowance.
+  movements: List<List<Point>> = [
+    [Point(20, 20), Point(160, 20), Point(160, 160), Point(20, 160), Point(20, 20)],
+    [Point(0, 50), Point(190, 50)],
+    [Point(80, 146), Point(80, 220), Point(60, 240), Point(40, 220)],
+  ]
+
+  results = [10.0, 100.0].map(shift => {
+    tab = start_drawing()
+    for path in movements {
+      drag_through(tab, path.map(pixel => pixel.plus(Point(shift, shift))))
+    }
+
+    summon(tab)
+    shown = tab.texts(css(".result"))
+    tab.close()
+    shown
+  })
+
+  expect results[0] == results[1]
 }
 
 test "changing papers asks before it throws a drawing away" {

@@ -1,5 +1,6 @@
 // What page tests do as a player, and how they look at the slate.
 import test_tabs { BrowserTab, TestColor, becomes_true, css, open_blank_tab }
+import ./rules/geometry { Point, path_of }
 import ./rules/hands { bar, octagon, through }
 import ./rules/paper { Candidate, Paper }
 import ./rules/stroke { Stroke }
@@ -39,13 +40,17 @@ pub fn start_drawing(paper: Paper = :imp, candidate: Candidate = 1) -> BrowserTa
 pub fn draw(tab: BrowserTab, strokes: [Stroke]) {
   scale = scale_of(tab)
   for stroke in strokes {
-    for i, spot in stroke {
-      tab.point_at(slate, F64(spot.x) * scale, F64(spot.y) * scale)
-      if i == 0 { tab.pointer_down() }
-    }
-
-    tab.pointer_up()
+    drag_through(tab, path_of(stroke).map(point => point.times(scale)))
   }
+}
+
+pub fn drag_through(tab: BrowserTab, pixels: [Point]) {
+  for i, pixel in pixels {
+    tab.point_at(slate, pixel.x, pixel.y)
+    if i == 0 { tab.pointer_down() }
+  }
+
+  tab.pointer_up()
 }
 
 pub fn summon(tab: BrowserTab) {
