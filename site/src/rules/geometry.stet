@@ -25,6 +25,11 @@ pub fn Point.nearest_spot(self) -> Spot {
   Spot { x: @x.round().to_int_clamped(0, slate_size), y: @y.round().to_int_clamped(0, slate_size) }
 }
 
+// `width` is how many pixels there are across the slate.
+pub fn spot_at_pixel(pixel: Point, width: F64) -> Spot {
+  pixel.times(F64(slate_size) / width).nearest_spot()
+}
+
 pub fn path_of(stroke: [Spot]) -> List<Point> { stroke.map(spot => Point.at(spot)) }
 
 // The shorter turn from one heading to another, which is positive if it's clockwise.

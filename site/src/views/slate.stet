@@ -4,7 +4,7 @@ import ../chalking
 import ../exam
 import ../paint/chalk { chalk_line, white_chalk }
 import ../paint/pen { fresh_pen }
-import ../rules/geometry { Point, path_of }
+import ../rules/geometry { Point, path_of, spot_at_pixel }
 import ../rules/stroke { Spot, slate_size }
 import ./slate_picture { paint_slate }
 
@@ -16,9 +16,7 @@ live description = match exam.phase {
   :summoned => "Your drawing, as the candidate has marked it"
 }
 
-fn spot_under(event: PointerEvent) -> Spot {
-  Point(event.x, event.y).times(F64(slate_size) / event.width).nearest_spot()
-}
+fn spot_under(event: PointerEvent) -> Spot { spot_at_pixel(Point(event.x, event.y), event.width) }
 
 pub view Slate() {
   task repaint {
