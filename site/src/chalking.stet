@@ -2,11 +2,12 @@
 import extra/undo
 import ./rules/chalkwork { Chalkwork }
 import ./rules/drawing { Drawing }
+import ./rules/geometry { in_units }
 import ./rules/stroke { Frame, Spot, Stroke }
 import ./sound
 
 // A stroke smaller than this, in slate units, is a slip of the chalk and is ignored.
-const smallest_stroke = 12
+const smallest_stroke = 12.0
 
 pub data Gesture { pointer: Int, stroke: Stroke }
 
@@ -36,7 +37,7 @@ pub fn drag(pointer: Int, spot: Spot) {
 pub fn lift(pointer: Int) {
   if @gesture?.pointer != pointer { return }
   finished = @gesture.take() else return
-  if Frame.around(finished.stroke).span() < smallest_stroke { return }
+  if in_units(Frame.around(finished.stroke).span()) < smallest_stroke { return }
 
   position = @redoing else @strokes.size
   var changed = copy @work

@@ -2,7 +2,7 @@
 // about how it's related to each of the others.
 import math { pi }
 import random { Rng }
-import ./geometry { Point, center_of, width_of }
+import ./geometry { Point, center_of, in_units, width_of }
 import ./paper { Candidate, Paper }
 import ./relation { Meeting }
 import ./shape { Kind, Shape, outline_steps }
@@ -134,8 +134,8 @@ fn look_like_one_line(first: Shape, second: Shape) -> Bool {
 
 fn centered(shapes: [Shape]) -> List<Stroke> {
   frame = frame_of(shapes.map(shape => stroke_along(shape.outline)))
-  center = Point(F64(frame.left + frame.right), F64(frame.top + frame.bottom)).times(0.5)
-  scale = shown_span / F64(frame.span())
+  center = Point(in_units(frame.left + frame.right), in_units(frame.top + frame.bottom)).times(0.5)
+  scale = shown_span / in_units(frame.span())
   shapes.map(
     shape => stroke_along(shape.outline.map(point => point.minus(center).times(scale).plus(middle)))
   )

@@ -1,6 +1,6 @@
 // Strokes on the slate, together with the figure that the examiner sees in them.
 import ./figure { Figure }
-import ./geometry { Point }
+import ./geometry { Point, in_units }
 import ./relation { Meeting }
 import ./shape { Kind, Shape, recognize }
 import ./sketch { Sketch, frame_of, sources_of, trace_of, traces_of }
@@ -33,8 +33,8 @@ pub fn Drawing.new(strokes: [Stroke]) -> Drawing {
 
   figure = Figure(Sketch(strokes))
   frame = frame_of(strokes)
-  corner = Point(F64(frame.left), F64(frame.top))
-  scale = F64(frame.span()) / F64(slate_size)
+  corner = Point(in_units(frame.left), in_units(frame.top))
+  scale = in_units(frame.span()) / F64(slate_size)
   shapes = figure.shapes.map(shape => shape.moved(point => point.times(scale).plus(corner)))
   sources = sources_of(traces_of(strokes))
   Drawing { touch_points: touch_points_of(shapes, figure), strokes, figure, shapes, sources }

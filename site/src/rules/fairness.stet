@@ -2,7 +2,7 @@
 import ./figure { Figure }
 import ./marking { mark }
 import ./sketch { Sketch, Trace, frame_of, only_one_sorted_order, trace_of, traces_of }
-import ./stroke { Coordinate, Frame, Offset, Spot, Stroke, greatest, least, slate_size, stretch }
+import ./stroke { Coordinate, Frame, Offset, Spot, Stroke, greatest, grid_size, least, stretch }
 
 // Multiplies every length by `times / over`, and moves everything by `dx / over` and `dy / over`.
 pub data Move { times: Int, over: Int, dx: Int, dy: Int } where times > 0 and over > 0
@@ -169,7 +169,7 @@ proof fn stretching_undoes(
   claim stretch(offset, span) == stretch(moved_offset, moved_span)
 
   if 0 < offset < span {
-    equal_fractions_round_alike(offset * slate_size, span, moved_offset * slate_size, moved_span)
+    equal_fractions_round_alike(offset * grid_size, span, moved_offset * grid_size, moved_span)
   }
 }
 

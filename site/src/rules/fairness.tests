@@ -70,6 +70,13 @@ test "a mouse's drawing is the very same to the examiner at any place and size, 
     == sketch_by_mouse(paths, 1.0, edit rng).traces
 }
 
+test "the chalk is within half a pixel of the pointer, even in the far corner" {
+  width = each(300.0, 510.875, 799.7, 820.0)
+  far = Point(width - 1.0, width - 1.0)
+  chalk = Point.at(spot_at_pixel(far, width)).times(width / 1000.0)
+  expect chalk.x.is_near(far.x, 0.5) and chalk.y.is_near(far.y, 0.5)
+}
+
 test "shrinking and moving a loose copy changes nothing" {
   set_time_limit(2m)
   paper = each(Paper.all)

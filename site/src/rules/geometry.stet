@@ -1,11 +1,11 @@
 // Points, and paths made of straight steps between them.
 import math { pi, tau }
-import ./stroke { Spot, slate_size }
+import ./stroke { Spot, grid_size, steps_per_unit }
 
 pub data Point { x: F64, y: F64 }
 
 pub fn Point.new(x: F64, y: F64) -> Point { Point { x, y } }
-pub fn Point.at(spot: Spot) -> Point { Point(F64(spot.x), F64(spot.y)) }
+pub fn Point.at(spot: Spot) -> Point { Point(in_units(spot.x), in_units(spot.y)) }
 pub fn Point.plus(self, other: Point) -> Point { Point(@x + other.x, @y + other.y) }
 pub fn Point.minus(self, other: Point) -> Point { Point(@x - other.x, @y - other.y) }
 pub fn Point.times(self, factor: F64) -> Point { Point(@x * factor, @y * factor) }
@@ -20,14 +20,22 @@ pub fn Point.step(self, heading: F64, distance: F64) -> Point {
   Point(@x + heading.cos() * distance, @y + heading.sin() * distance)
 }
 
-// Chalk that's dragged off the slate runs along its edge.
-pub fn Point.nearest_spot(self) -> Spot {
-  Spot { x: @x.round().to_int_clamped(0, slate_size), y: @y.round().to_int_clamped(0, slate_size) }
+pub fn in_units(steps: Int) -> F64 { F64(steps) / F64(steps_per_unit) }
+
+pub fn Point.nearest_spot(self) -> Spot { on_grid(@times(F64(steps_per_unit))) }
+
+// `width` is how many pixels there are across the slate. Each is a whole number of steps, so that a
+// drawing is rounded alike wherever it's made. That puts the chalk out by less than half a pixel.
+pub fn spot_at_pixel(pixel: Point, width: F64) -> Spot {
+  on_grid(pixel.times((F64(grid_size) / width).round()))
 }
 
-// `width` is how many pixels there are across the slate.
-pub fn spot_at_pixel(pixel: Point, width: F64) -> Spot {
-  pixel.times(F64(slate_size) / width).nearest_spot()
+// Chalk that's dragged off the slate runs along its edge.
+fn on_grid(steps: Point) -> Spot {
+  Spot {
+    x: steps.x.round().to_int_clamped(0, grid_size),
+    y: steps.y.round().to_int_clamped(0, grid_size),
+  }
 }
 
 pub fn path_of(stroke: [Spot]) -> List<Point> { stroke.map(spot => Point.at(spot)) }

@@ -32,9 +32,7 @@ test "a ring that overlaps itself keeps its outline when it's shrunk, or drawn f
     stroke = shaky(careless_ring(middle, 430.0, edit rng), edit rng)
     outline = shape_of(stroke).outline
     expect shape_of(stroke.reversed()).outline.all(point => point.distance_from(outline) < 0.001)
-
-    // A step of the grid is now four of the outline's units.
-    expect shape_of(shrunk(stroke, 0.3)).outline.all(point => point.distance_from(outline) < 12.0)
+    expect shape_of(shrunk(stroke, 0.3)).outline.all(point => point.distance_from(outline) < 0.05)
   }
 }
 

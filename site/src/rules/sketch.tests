@@ -1,6 +1,4 @@
-import ./stroke { Coordinate, Spot }
-
-fn through(places: [(Coordinate, Coordinate)]) -> Stroke { places.map(((x, y)) => Spot { x, y }) }
+import ./hands { through }
 
 test "a sketch fills the slate without being squashed, and is sorted" {
   upright = through([(300, 500), (300, 550)])

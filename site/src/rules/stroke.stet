@@ -1,10 +1,15 @@
 // Chalk strokes, and the frame that fits round them. These are whole numbers, so that moving or
 // enlarging a drawing is exact, and can be proved to change nothing.
 
+// The slate is this many units across. Points, outlines and painting are in these.
 pub const slate_size = 1000
 
-pub type Coordinate = Int where 0 <= it <= slate_size
-pub type Offset = Int where -slate_size <= it <= slate_size
+// Spots are in steps of a grid that's far finer than any pointer, so that rounding to it is slight.
+pub const steps_per_unit = 1000
+pub const grid_size = slate_size * steps_per_unit
+
+pub type Coordinate = Int where 0 <= it <= grid_size
+pub type Offset = Int where -grid_size <= it <= grid_size
 
 pub data Spot { x: Coordinate, y: Coordinate }
 pub Spot is Ordered
@@ -47,6 +52,6 @@ pub fn Frame.enlarge(self, stroke: [Spot]) -> Stroke {
 
 pub fn stretch(offset: Offset, span: Offset) -> Coordinate {
   if offset <= 0 { return 0 }
-  if offset >= span { return slate_size }
-  offset * slate_size / span
+  if offset >= span { return grid_size }
+  offset * grid_size / span
 }

@@ -1,10 +1,12 @@
 import test_tabs { BrowserTab, css, role, wait }
 import ../paint/markup { plan_corrections }
 import ../player {
-  color_on_slate, draw, has_chalk, rough_bar, rough_hook, rough_ring, start_drawing, summon,
+  color_on_slate, drag_through, draw, has_chalk, rough_bar, rough_hook, rough_ring, slate,
+  start_drawing, summon,
 }
 import ../rules/diagram { invent }
 import ../rules/drawing { Drawing }
+import ../rules/geometry { Point, path_of, spot_at_pixel }
 import ../rules/hands { bar, octagon, star, through }
 
 with test_tabs
@@ -72,9 +74,9 @@ test "the demon crosses out a stray, and bridges a gap that should be a crossing
   tab = start_drawing()
   short_hook = through([(400, 720), (400, 900), (350, 950), (300, 890)])
   draw(tab, [rough_ring, rough_bar, short_hook, bar(850, 200, 850, 600)])
-  expect not is_red_along(tab, 865, 413) and not is_red_along(tab, 418, 720)
+  expect not is_red_along(tab, 865, 413) and not is_red_along(tab, 418, 723)
   summon(tab)
-  expect is_red_along(tab, 865, 413) and is_red_along(tab, 418, 720)
+  expect is_red_along(tab, 865, 413) and is_red_along(tab, 418, 723)
 }
 
 test "the demon dots in a missing shape at the size and place of the drawing" {
@@ -89,9 +91,17 @@ test "the demon dots in a missing shape at the size and place of the drawing" {
 test "where corrections are crowded, none is chalked over another's number" {
   set_time_limit(2m)
   tab = start_drawing(paper: :archdemon, candidate: 77)
-  draw(tab, star)
+
+  // The plan below has to be for the very spots that the page gets, so these are whole pixels.
+  width = tab.bounding_box(slate).width
+  paths = star.map(stroke => path_of(stroke).map(point => {
+    Point((point.x * width / 1000.0).round(), (point.y * width / 1000.0).round())
+  }))
+
+  for path in paths { drag_through(tab, path) }
   summon(tab)
-  (original, attempt) = (Drawing(invent(:archdemon, 77)), Drawing(star))
+  original = Drawing(invent(:archdemon, 77))
+  attempt = Drawing(paths.map(path => path.map(pixel => spot_at_pixel(pixel, width))))
   for correction in plan_corrections(Verdict(original, attempt), original, attempt) {
     for down in [-17.0, 18.0] {
       for across in [-5.0, 0.0, 5.0] {
