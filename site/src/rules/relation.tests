@@ -62,6 +62,20 @@ test "two shapes that each just overshoot the other touch, unless they also cros
   expect relate(bar(50, 500, 900, 500), crook) == :crosses
 }
 
+test "a bar crosses what it goes right through, however thin that is" {
+  thin = each(
+    through([(500, 100), (500, 900), (508, 105)]),
+    through([(450, 200), (450, 700), (500, 740), (550, 700), (550, 200)]),
+    through([(450, 200), (450, 800), (560, 800), (560, 200), (450, 200)]),
+    ring(512, 500, 18),
+  )
+  expect relate(bar(0, 500, 1000, 500), thin) == :crosses
+}
+
+test "two bars that make a narrow X cross" {
+  expect relate(bar(100, 430, 900, 570), bar(100, 500, 900, 500)) == :crosses
+}
+
 test "only a ring can enclose" {
   expect relate(ring(548, 400, 15), hook(500, 800, 500, 400)) == :apart
 }
