@@ -1,7 +1,10 @@
+import math { tau }
+import random { Rng }
 import ./figure { Figure }
 import ./hands { bar, hook, ring, through }
 import ./shape { recognize }
 import ./sketch { Sketch, traces_of }
+import ./stencil { stroke_along }
 import ./stroke { Stroke }
 
 // Also checks that the answer is the same from the other side.
@@ -10,6 +13,70 @@ fn relate(first: Stroke, second: Stroke) -> Relation {
   relation = Meeting(shapes[0], shapes[1]).relation()
   expect Meeting(shapes[1], shapes[0]).relation() == converse(relation)
   relation
+}
+
+fn between(low: F64, high: F64, edit rng: Rng) -> F64 { low + rng.float() * (high - low) }
+
+fn line(length: F64) -> List<Point> { [Point(-length / 2.0, 0), Point(length / 2.0, 0)] }
+
+// A bar that may be gone over, or a hook of any width. It runs along the x axis, about the origin.
+fn any_line(length: F64, edit rng: Rng) -> List<Point> {
+  half = length / 2.0
+  if rng.chance(0.5) {
+    return List.filled_by(
+      2 + rng.below(4),
+      i => Point(if i % 2 == 0 { -half } else { half }, F64(i)),
+    )
+  }
+
+  (width, tip) = (length * between(0.12, 0.3, edit rng), -half * between(0.0, 1.0, edit rng))
+  crook = Point(half + width * 0.4, width / 2.0)
+  [Point(-half, 0), Point(half, 0), crook, Point(half, width), Point(tip, width)]
+}
+
+fn oval(length: F64, breadth: F64) -> List<Point> {
+  List.filled_by(61, i => {
+    angle = F64(i) * tau / 60.0
+    Point(angle.cos() * length / 2.0, angle.sin() * breadth / 2.0)
+  })
+}
+
+// Slides a path along the x axis, and turns it about the middle of the slate.
+fn laid(path: [Point], degrees: F64, slide: F64 = 0.0) -> Stroke {
+  turn = degrees.to_radians()
+  stroke_along(
+    path.map(point => Point(500, 500).step(turn, point.x + slide).step(turn + tau / 4.0, point.y))
+  )
+}
+
+test "any two lines that go through each other's middles cross" (seed: u16) {
+  var rng = random.new(seed)
+  (one, other) = (between(400, 700, edit rng), between(400, 700, edit rng))
+  turn = between(0, 360, edit rng)
+  first = laid(any_line(one, edit rng), turn)
+  expect relate(first, laid(any_line(other, edit rng), turn + between(30, 150, edit rng)))
+    == :crosses
+  expect relate(laid(line(one), turn), laid(line(other), turn + between(3, 30, edit rng)))
+    == :crosses
+}
+
+test "any line that goes through the middle of any ring, and out again, crosses it" (seed: u16) {
+  var rng = random.new(seed)
+  length = 15.0 * between(1, 4.5, edit rng).pow(2.0)
+  loop_path = oval(length, length * between(0.2, 1.0, edit rng))
+  host = laid(loop_path, between(0, 360, edit rng))
+  expect relate(laid(any_line(700, edit rng), between(0, 360, edit rng)), host) == :crosses
+}
+
+test "any line that ends near the middle of another only touches it" (seed: u16) {
+  var rng = random.new(seed)
+  turn = between(0, 360, edit rng)
+
+  // The stem comes from the side that has no crook, and ends well within the allowance.
+  stem = any_line(350, edit rng)
+  slide = 175.0 + between(-20, 20, edit rng)
+  host = laid(any_line(between(500, 700, edit rng), edit rng), turn)
+  expect relate(laid(stem, turn - between(80, 100, edit rng), slide: slide), host) == :touches
 }
 
 test "a bar that falls just short of another, or just overshoots it, touches it" {
