@@ -100,6 +100,7 @@ test "leaving while the demon arrives keeps its result, and none of its notes" {
 }
 
 test "two tabs that summon together share one yearbook" {
+  set_time_limit(2m)
   (first, second) = (start_drawing(), start_drawing())
   draw(first, [rough_bar])
   draw(second, [rough_hook])

@@ -55,12 +55,21 @@ pub fn center_of(path: [Point]) -> Point {
 
 // The greatest distance between two of the path's points.
 pub fn width_of(path: [Point]) -> F64 {
-  var width = 0.0
-  for i, point in path {
-    for other in path[..i] { width = max(width, point.distance(other)) }
+  (from, to) = farthest_apart(path)
+  path[from].distance(path[to])
+}
+
+// The positions of those two points, in order.
+pub fn farthest_apart(path: [Point]) -> (Int, Int) {
+  var width = 0.0, positions = (0, 0)
+  for to, point in path {
+    for from, other in path[..to] {
+      distance = point.distance(other)
+      if distance > width { (width, positions) = (distance, (from, to)) }
+    }
   }
 
-  width
+  positions
 }
 
 // The area inside a path that ends where it began.
@@ -69,6 +78,9 @@ pub fn area_of(path: [Point]) -> F64 {
   for i in 1..path.size { doubled += path[i - 1].cross(path[i]) }
   doubled.abs() / 2.0
 }
+
+// For a circle this is the diameter, and it shrinks toward nothing as a loop is flattened.
+pub fn girth_of(path: [Point]) -> F64 { 4.0 * area_of(path) / length_of(path) }
 
 // The same path in steps of equal length, however fast or slowly each part of it was drawn.
 pub fn in_even_steps(path: [Point], steps: Int) -> List<Point> {

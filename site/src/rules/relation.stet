@@ -1,6 +1,11 @@
 // Works out whether two shapes touch, cross or sit one inside the other.
-import ./geometry { Point, area_of, crossings, width_of }
+import ./geometry {
+  Point, area_of, crossings, farthest_apart, girth_of, in_even_steps, length_of, width_of,
+}
 import ./shape { Shape }
+
+// This bounds the work of following a long scribble past a tiny ring.
+const most_steps = 1000
 
 // How one shape stands to another.
 pub type Relation =
@@ -53,10 +58,7 @@ pub fn Meeting.new(first: Shape, second: Shape) -> Meeting {
   } else if first.kind == :ring {
     (back.overshoot(), if back.is_mostly_beyond() { Relation.encloses } else { Relation.apart })
   } else {
-    // If each one's tip pokes through the other, both are divided, but neither goes far past.
-    reach =
-      there.contacts.map(at => min(shorter_arm(first, at), shorter_arm(second, at))).max() else 0.0
-    (min(min(there.overshoot(), back.overshoot()), reach), Relation.apart)
+    (overshoot_of_lines(first, second, there.contacts), Relation.apart)
   }
 
   Meeting {
@@ -87,10 +89,62 @@ pub fn Meeting.relation_given(self, slack: F64) -> Relation {
 
 pub fn Meeting.place(self) -> Point { @nearest.0.toward(@nearest.1, 0.5) }
 
-// The slack grows with both shapes, but never so far that it would swallow the smaller one.
+// The slack grows with both shapes, but never so far that it would swallow either.
 fn slack_between(first: Shape, second: Shape) -> F64 {
   (one, other) = (width_of(first.outline), width_of(second.outline))
-  min((one * other).sqrt() * 0.1, min(one, other) * 0.23)
+  min((one * other).sqrt() * 0.1, min(room_in(first), room_in(second)) * 0.23)
+}
+
+fn room_in(shape: Shape) -> F64 {
+  if shape.kind == :ring { girth_of(shape.outline) } else { width_of(shape.outline) }
+}
+
+// A line that doubles back is crossed twice, which can leave the other on the side where it began.
+// So each stretch of it is tried by itself.
+fn overshoot_of_lines(first: Shape, second: Shape, contacts: [Point]) -> F64 {
+  if contacts.is_empty() { return 0.0 }
+  var overshoot = lengthwise_overshoot(first, second, contacts)
+  for one in stretches_of(first) {
+    for other in stretches_of(second) { overshoot = max(overshoot, sideways_overshoot(one, other)) }
+  }
+
+  overshoot
+}
+
+// The whole line, and the parts that it makes if it's cut at its two extremes.
+fn stretches_of(line: Shape) -> List<Shape> {
+  (from, to) = farthest_apart(line.outline)
+  var stretches: List<Shape> = [line]
+  for outline in [line.outline[..=from], line.outline[from..=to], line.outline[to..]] {
+    if 1 < outline.size < line.outline.size { stretches.push(Shape { kind: line.kind, outline }) }
+  }
+
+  stretches
+}
+
+// How far each line gets past the other, measured straight out from it.
+fn sideways_overshoot(first: Shape, second: Shape) -> F64 {
+  (there, back) = (walk(first, second), walk(second, first))
+
+  // If each one's tip pokes through the other, both are divided, but neither goes far past.
+  reach =
+    there.contacts.map(at => min(shorter_arm(first, at), shorter_arm(second, at))).max() else 0.0
+  min(min(there.overshoot(), back.overshoot()), reach)
+}
+
+// Lines that make a narrow X never get far apart, so this measures along them, at half value.
+fn lengthwise_overshoot(first: Shape, second: Shape, contacts: [Point]) -> F64 {
+  // They haven't changed sides, so one may only have grazed the other.
+  if contacts.size % 2 == 0 { return 0.0 }
+  tips = tips_of(first) + tips_of(second)
+  distances = contacts.flat_map(at => tips.map(tip => at.distance(tip)))
+  (distances.min() else panic("there's a contact")) / 2.0
+}
+
+// A bar that's gone over may begin and end anywhere along itself.
+fn tips_of(line: Shape) -> List<Point> {
+  (from, to) = farthest_apart(line.outline)
+  line.ends() + [line.outline[from], line.outline[to]]
 }
 
 // How far a line gets from a point on it, on the side where that's less.
@@ -118,14 +172,15 @@ fn Walk.overshoot(self) -> F64 { min(@before, @beyond) }
 fn Walk.is_mostly_beyond(self) -> Bool { @beyond > @before }
 
 fn walk(along: Shape, past: Shape) -> Walk {
-  start = along.outline[0]
-  var seen = Walk { nearest: start }, is_beyond = false
-  for i, point in along.outline {
-    passed = if i == 0 {
-      List<Point>()
-    } else {
-      crossings(along.outline[i - 1], point, past.outline)
-    }
+  path = if could_enclose(past, along) {
+    in_short_steps(along.outline, past)
+  } else {
+    along.outline
+  }
+
+  var seen = Walk { nearest: path[0] }, is_beyond = false
+  for i, point in path {
+    passed = if i == 0 { List<Point>() } else { crossings(path[i - 1], point, past.outline) }
 
     is_beyond = if past.kind == :ring {
       is_within(point, past)
@@ -145,6 +200,12 @@ fn walk(along: Shape, past: Shape) -> Walk {
   }
 
   seen
+}
+
+// A long stride could step right over the inside of a small ring.
+fn in_short_steps(path: [Point], ring: Shape) -> List<Point> {
+  steps = (length_of(path) * 7.0 / girth_of(ring.outline)).to_int_clamped(0, most_steps)
+  if steps > path.size { in_even_steps(path, steps) } else { path.list() }
 }
 
 fn is_within(point: Point, ring: Shape) -> Bool {

@@ -1,5 +1,5 @@
 // Recognizes a stroke as a ring, a bar or a hook. It's generous, since neatness isn't examined.
-import ./geometry { Point, area_of, in_even_steps, length_of, path_of, turn_between, width_of }
+import ./geometry { Point, girth_of, in_even_steps, length_of, path_of, turn_between }
 import ./lap { best_lap }
 import ./sketch { Trace, trace_of }
 import ./stroke { Frame, Stroke }
@@ -46,8 +46,7 @@ pub proof fn kind_ignores_other_strokes(stroke: Stroke, frame: Frame, other_fram
 }
 
 fn is_ring(path: [Point], lap: [Point]) -> Bool {
-  // For a circle this is the diameter, and it shrinks toward nothing as a loop is flattened.
-  girth = 4.0 * area_of(lap) / length_of(lap)
+  girth = girth_of(lap)
   gap = lap[0].distance(lap[lap.size - 2])
   girth > length_of(lap) / 8.0
     and gap < girth * widest_gap
