@@ -1,5 +1,12 @@
 import ./figure { Figure }
+import ./geometry { in_even_steps, length_of, path_of }
 import ./sketch { Sketch }
+
+// The length of one stroke whose chalk lies on top of the other's.
+fn length_hidden(stroke: Stroke, other: Stroke) -> F64 {
+  (points, beneath) = (in_even_steps(path_of(stroke), 200), path_of(other))
+  F64(points.count(point => point.distance_from(beneath) < 4.0)) * length_of(points) / 200.0
+}
 
 test "a diagram has its paper's number of shapes, each recognized and linked" (
   paper: Paper,
@@ -22,4 +29,9 @@ test "a diagram has its paper's number of shapes, each recognized and linked" (
 test "a candidate always gets the same diagram, and the next one gets another" {
   expect invent(:fiend, 7) == invent(:fiend, 7)
   expect invent(:fiend, 7) != invent(:fiend, 8)
+}
+
+test "a bar isn't laid along a hook's shank, where they'd look like one long hook" {
+  [_, one, other] = invent(:imp, 41) else panic("this paper has a ring and two lines")
+  expect length_hidden(one, other) < 30.0
 }
