@@ -26,6 +26,19 @@ test "a diagram has its paper's number of shapes, each recognized and linked" (
   }
 }
 
+// Where two lines cross, about ten units of each are hidden.
+test "every bar and hook in a diagram can be seen from end to end" (
+  paper: Paper,
+  candidate: Candidate,
+) {
+  set_time_limit(2m)
+  lines = invent(paper, candidate).filter(stroke => stroke.first() != stroke.last())
+  expect lines.size >= min(paper.shape_count - 2, 2)
+  for i, line in lines {
+    for other in lines[..i] { expect length_hidden(line, other) < 30.0 }
+  }
+}
+
 test "a candidate always gets the same diagram, and the next one gets another" {
   expect invent(:fiend, 7) == invent(:fiend, 7)
   expect invent(:fiend, 7) != invent(:fiend, 8)
