@@ -2,7 +2,7 @@
 // about how it's related to each of the others.
 import math { pi }
 import random { Rng }
-import ./geometry { Point, center_of, in_units, width_of }
+import ./geometry { Point, center_of, in_units, length_of, width_of }
 import ./paper { Candidate, Paper }
 import ./relation { Meeting }
 import ./shape { Kind, Shape, outline_steps }
@@ -125,7 +125,14 @@ fn disguises(other: Shape, shape: Shape) -> Bool {
   is_near = shape.outline.map(point => point.distance_from(other.outline) < 24.0)
   runs_along = is_near.count(near => near) > outline_steps / 3
   tangles_crook = shape.kind == :hook and is_near[outline_steps * 3 / 5..].has(true)
-  runs_along or tangles_crook or look_like_one_line(shape, other)
+  runs_along or tangles_crook or look_like_one_line(shape, other) or overlies(shape, other)
+}
+
+// Whether more of a line is on top of another than it takes to cross it.
+fn overlies(line: Shape, other: Shape) -> Bool {
+  if line.kind == :ring or other.kind == :ring { return false }
+  points_on_top = line.outline.count(point => point.distance_from(other.outline) < 6.0)
+  F64(points_on_top) * length_of(line.outline) / F64(outline_steps) > 40.0
 }
 
 fn look_like_one_line(first: Shape, second: Shape) -> Bool {
