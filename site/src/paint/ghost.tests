@@ -1,5 +1,6 @@
 import ../rules/diagram { invent }
 import ../rules/hands { bar, ring }
+import ../rules/paper { Candidate, Paper }
 import ../rules/shape { Kind }
 import ../rules/sketch { traces_of }
 import ../rules/stencil { stroke_along }
@@ -33,4 +34,11 @@ test "tracing the dotted shape mends the drawing, even if that's turned or out o
 
 test "a missing hook is dotted in as a hook, though it belongs off the slate" {
   expect kinds_dotted_in(invent(:imp, 8), 2) == [(:hook, :hook)]
+}
+
+test "any missing shape is dotted in as its own kind" (paper: Paper, candidate: Candidate) {
+  set_time_limit(2m)
+  kinds = kinds_dotted_in(invent(paper, candidate), candidate % paper.shape_count)
+  expect not kinds.is_empty()
+  for (wanted, dotted) in kinds { expect dotted == wanted }
 }
