@@ -3,7 +3,6 @@ import ../rules/hands { bar, ring }
 import ../rules/paper { Candidate, Paper }
 import ../rules/shape { Kind }
 import ../rules/sketch { traces_of }
-import ../rules/stencil { stroke_along }
 import ../rules/stroke { Stroke }
 import ../rules/verdict { Verdict }
 
