@@ -79,6 +79,13 @@ test "changing papers asks before it throws a drawing away" {
   expect tab.is_visible("You’ve drawn 0. The diagram had 5 shapes.")
 }
 
+test "a reload asks before it throws a drawing away" {
+  tab = start_drawing()
+  draw(tab, [rough_hook])
+  tab.reload()
+  expect tab.browser_messages() == ["Leave site?"]
+}
+
 test "changing papers while studying stops the clock" {
   tab = open_exam()
   tab.click("Show the diagram")
