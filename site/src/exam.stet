@@ -36,6 +36,7 @@ pub var shows_original = false
 pub live original = Drawing(invent(@paper, @candidate))
 pub live spotlit_mistake = @notes.first_where(note => note.number == @spotlight)?.mistake
 pub live grade = if @is_all_told { @verdict.map(told => told.marking.grade()) } else { none }
+pub live has_work_to_lose = @phase == :drawing and not chalking.is_blank
 pub live study_time = 1s * @paper.study_seconds
 
 // A result is saved at once, but doesn't show in the yearbook until the player has been told.
@@ -79,6 +80,12 @@ task count_down {
   }
 
   hide_diagram()
+}
+
+task guard_the_drawing {
+  run while @has_work_to_lose
+
+  await router.ask_before_leaving("Abandon this drawing?")
 }
 
 pub fn hand_in() {

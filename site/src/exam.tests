@@ -74,6 +74,7 @@ test "changing papers asks before it throws a drawing away" {
   expect has_chalk(tab, 400, 700)
   tab.click("Fiend")
   tab.click("Abandon it")
+  expect tab.browser_messages() == []
   tab.click("Show the diagram")
   tab.click("I have it")
   expect tab.is_visible("You’ve drawn 0. The diagram had 5 shapes.")
@@ -84,6 +85,18 @@ test "a reload asks before it throws a drawing away" {
   draw(tab, [rough_hook])
   tab.reload()
   expect tab.browser_messages() == ["Leave site?"]
+}
+
+test "leaving the page asks nothing when there's no drawing to lose" {
+  set_time_limit(2m)
+  tab = start_drawing()
+  if each(false, true) {
+    draw(tab, [rough_hook])
+    summon(tab)
+  }
+
+  tab.reload()
+  expect tab.browser_messages() == []
 }
 
 test "changing papers while studying stops the clock" {

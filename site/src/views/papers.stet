@@ -1,13 +1,12 @@
 // The row of papers to choose from, each with the best grade that it has had.
 import widgets/dialog
-import ../chalking
 import ../exam
 import ../rules/paper { Paper }
 
 action choose(paper: Paper) {
   skip if running
 
-  if exam.phase == :drawing and not chalking.is_blank {
+  if exam.has_work_to_lose {
     if not await dialog.confirm(
       "Abandon this drawing?",
       accept: "Abandon it",
