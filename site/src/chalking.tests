@@ -90,6 +90,13 @@ test "rubbing out and wiping can be undone" {
   expect readings(tab) == ["Hook A stands alone", "Bar B stands alone"]
 }
 
+test "a double click rubs out one bar, and not the bar that takes its row" {
+  tab = start_drawing()
+  draw(tab, [bar(100, 100, 100, 300), bar(900, 100, 900, 300)])
+  tab.double_click("Rub out bar A")
+  expect readings(tab) == ["Bar A stands alone"] and has_chalk(tab, 900, 200)
+}
+
 test "the diagram can't be traced, and a tap leaves no mark" {
   tab = open_exam()
   tab.click("Show the diagram")
