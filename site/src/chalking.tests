@@ -97,6 +97,16 @@ test "a double click rubs out one bar, and not the bar that takes its row" {
   expect readings(tab) == ["Bar A stands alone"] and has_chalk(tab, 900, 200)
 }
 
+test "a double click on any row's Rub out leaves all the other strokes" {
+  set_time_limit(2m)
+  columns = [100.0, 500.0, 900.0]
+  tab = start_drawing()
+  draw(tab, columns.map(x => bar(x, 100, x, 300)))
+  (position, letter) = each((1, "B"), (2, "C"))
+  tab.double_click("Rub out bar {letter}")
+  for i, x in columns { expect has_chalk(tab, x, 200) == (i != position) }
+}
+
 test "the diagram can't be traced, and a tap leaves no mark" {
   tab = open_exam()
   tab.click("Show the diagram")
