@@ -6,7 +6,7 @@ import ./sketch { frame_of, trace_of }
 import ./verdict { Note }
 
 // How the stroke at one position was understood.
-pub data Reading { key position: Int, shape: Int, kind: Kind, name: Text, links: Text }
+pub data Reading { position: Int, shape: Int, kind: Kind, name: Text, links: Text }
 
 // One reading for each stroke, in the order that they were drawn.
 pub fn readings_of(drawing: Drawing) -> List<Reading> {

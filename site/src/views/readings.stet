@@ -20,7 +20,8 @@ pub view Readings() {
     <p class="red-ink" role="alert">"That’s all the chalk. Redo a stroke, or rub one out."</p>
   }
   <ul class="entries readings" tabindex="-1">
-    for reading in @readings { <Row reading={reading}/> }
+    // A row that moves up has to be a new one, or a double click would rub out its stroke too.
+    for reading in @readings key (reading.position, @readings.size) { <Row reading={reading}/> }
   </ul>
 }
 
