@@ -132,6 +132,15 @@ test "a second finger is ignored, and an interrupted stroke is dropped" {
   expect tab.color_at(css("#in-hand"), 100, 350).a == 0
 }
 
+// A test has no pen, so the mouse stands in for it.
+test "a palm that lands first doesn't stop a pen from drawing" {
+  tab = start_drawing()
+  tab.finger_down(slate, 400, 450)
+  draw(tab, [rough_hook])
+  tab.finger_up()
+  expect readings(tab) == ["Hook A stands alone"]
+}
+
 test "the chalk runs out after twelve strokes, but one can still be redone" {
   tab = start_drawing()
   draw(tab, List.filled_by(13, i => bar(50.0 + F64(i) * 70.0, 100, 50.0 + F64(i) * 70.0, 300)))
