@@ -141,6 +141,32 @@ test "a palm that lands first doesn't stop a pen from drawing" {
   expect readings(tab) == ["Hook A stands alone"]
 }
 
+test "whenever a palm lands and lifts during a pen's stroke, only that stroke is drawn" {
+  set_time_limit(3m)
+  tab = start_drawing()
+
+  // These count the steps that the pen has taken, of pressing, moving and lifting.
+  lands = each(0..3)
+  lifts = each(max(lands, 1)..4)
+  tab.point_at(slate, 50, 100)
+  for step in 0..4 {
+    if step == lands {
+      tab.finger_down(slate, 400, 450)
+      tab.finger_move(slate, 450, 400)
+    }
+
+    if step == lifts { tab.finger_up() }
+    match step {
+      0 => tab.pointer_down()
+      1 => tab.point_at(slate, 300, 100)
+      2 => tab.pointer_up()
+      else => {}
+    }
+  }
+
+  expect readings(tab) == ["Bar A stands alone"] and tab.color_at(slate, 200, 100).a > 0
+}
+
 test "the chalk runs out after twelve strokes, but one can still be redone" {
   tab = start_drawing()
   draw(tab, List.filled_by(13, i => bar(50.0 + F64(i) * 70.0, 100, 50.0 + F64(i) * 70.0, 300)))
