@@ -23,9 +23,11 @@ pub live is_blank = @strokes.is_empty()
 pub live is_out_of_chalk = @work.is_out_of_chalk()
 pub live can_undo = @history.can_undo()
 
-// Only one pointer draws at a time, so a second finger or a resting palm does nothing.
-pub fn press(pointer: Int, spot: Spot) {
-  if @is_out_of_chalk or (@gesture is some(gesture) and gesture.pointer != pointer) { return }
+// Only one pointer draws at a time. A finger never interrupts another pointer, but a pen or a mouse
+// does, since what came first may be a resting palm.
+pub fn press(pointer: Int, spot: Spot, is_finger: Bool) {
+  is_busy = @gesture is some(gesture) and gesture.pointer != pointer
+  if @is_out_of_chalk or (is_busy and is_finger) { return }
   @gesture = Gesture { pointer, stroke: [spot] }
 }
 

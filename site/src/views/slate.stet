@@ -43,7 +43,7 @@ pub view Slate() {
       class.drawable={exam.phase == :drawing}
       on.pointerdown={
         if exam.phase == :drawing and event.button == 0 {
-          chalking.press(event.id, spot_under(event))
+          chalking.press(event.id, spot_under(event), event.touch)
         }
       }
       on.pointermove={chalking.drag(event.id, spot_under(event))}
