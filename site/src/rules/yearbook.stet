@@ -11,6 +11,12 @@ pub data Portrait { candidate: Candidate, paper: Paper, grade: Grade, features: 
 pub Portrait is Json
 
 pub fn Portrait.new(candidate: Candidate, paper: Paper, verdict: Verdict) -> Portrait {
+  // The yearbook is told the grade that the report gave, and the deformities that it listed.
+  claim result.candidate == candidate and result.paper == paper
+  claim result.grade == verdict.marking.grade()
+  claim result.features.size == verdict.notes.size
+  claim every i, note in verdict.notes { result.features[i] == note.deformity.feature }
+
   features = verdict.notes.map(note => note.deformity.feature)
   Portrait { candidate, paper, grade: verdict.marking.grade(), features }
 }
@@ -34,6 +40,10 @@ pub fn Yearbook.add(edit self, portrait: Portrait) {
     @best_grade(paper) == old @best_grade(paper)
       or (paper == portrait.paper and @best_grade(paper) == portrait.grade)
   }
+
+  // The only demon that's ever dropped is the oldest of nineteen.
+  claim @portraits.size == min(old @portraits.size + 1, 18) and @portraits[0] == portrait
+  claim every i in 1..@portraits.size { @portraits[i] == (old @portraits)[i - 1] }
 
   if portrait.grade == :pass { @passes.push_unique(portrait.paper) }
   if portrait.grade == :distinction { @distinctions.push_unique(portrait.paper) }
