@@ -9,10 +9,19 @@ It's a web page written in Stet. Stet's pages are experimental, and this one has
     stet prove
     stet release        # writes the site to site/dist
 
+## Questions for the owner
+
+1. **Should a very small stroke count?** One that spans less than 1.2% of the slate is taken for a slip. So size does matter there: a copy that's about a tenth of the slate across can lose its smallest ring, which the player sees at once. The alternative is that every tap leaves a stray.
+2. **Must a failing drawing get its very best marks?** The search stops early for one that can't pass. On the last paper, that cost one or two marks in 5 of 300 random drawings of eight shapes, and 18 of 300 of twelve. It never changes the grade. The alternative is a longer wait after Summon.
+3. **Must every deformity be plain to see?** From the ninth on the flanks, or the tenth on the head, they grow behind the others, and a number may lie on a neighbor. The alternative is smaller deformities on a crowded demon.
+4. **Should it be playable by keyboard alone?** Everything is, except drawing. That would need a way to place ready-made shapes, which skips recognition.
+5. **Should a drawing outlast a reload?** The browser asks before it's lost, though a phone may not. The alternative is to save the exam in progress.
+6. **Should a second try count?** It does, even after the player has looked at the original for as long as they like. The alternative is to keep only first tries in the yearbook.
+
 ## Playing
 
 1. Press **Show the diagram**, and study it until the time runs out.
-2. Draw each shape in one stroke, with a mouse, a finger or a pen. Each is colored and named as it's recognized, and a dot marks a touch. **Redo** replaces a stroke with your next one. Ctrl+Z undoes, and Escape gives up a stroke or a redo.
+2. Draw each shape in one stroke, with a mouse, a finger or a pen. Each is colored and named as it's recognized, and a dot marks a touch. **Redo** replaces a stroke with your next one. Ctrl+Z undoes, and Escape gives up a stroke or a redo. A pen or a mouse takes the chalk from a finger, which may be a resting palm.
 3. Press **Summon**. Point at a note to pick out its shapes and its deformity, or press **Original** to compare.
 
 There are six papers, of three to eight shapes. The browser keeps your best grade for each, and a yearbook of your last 18 demons. **Challenge a friend** copies a link to the same diagram.
@@ -22,7 +31,7 @@ There are six papers, of three to eight shapes. The browser keeps your best grad
 - There's a mark for each shape, and one for each *link*, which is any two shapes that aren't simply apart. Touching a ring from inside differs from touching it from outside, and from floating in it. How often or where two shapes meet doesn't matter, so a turned or mirrored copy is as good as a straight one.
 - A wrong relation, a shape of the wrong kind and an extra stroke each lose a mark. A missing shape is one mistake, which loses its links too. A link between two missing shapes is lost once, and marks stop at zero.
 - Three quarters of the marks is a pass, and no mistakes is a distinction. A second try counts like a first.
-- A small gap or overshoot counts as a touch. The allowance is about a tenth of the two shapes' size. An overshoot is measured straight out from the other shape, so bars that cross at a very shallow angle only touch.
+- A small gap or overshoot counts as a touch. The allowance is about a tenth of the two shapes' size. An overshoot is measured straight out from the other shape. Bars and hooks that make a narrow X cross too, if all four arms are over twice the allowance.
 - Shapes are matched in the way that loses the fewest marks, and a smudge matches nothing. For a drawing that can't pass however it's matched, the search may stop early with a slightly worse matching.
 - The slate takes twelve strokes. One that spans less than 1.2% of it is taken for a slip, and isn't drawn.
 
@@ -34,22 +43,20 @@ Recognizing a stroke's kind, and how two shapes are related, is only tested. Wha
 
 | Rule | Proved | Only tested |
 |-|-|-|
-| Stroke order, overall size and position never affect the grade. | Shuffling any drawing's strokes, moving it, and resizing it by any ratio gives the same marks and mistakes (fairness.stet). That's for points that land exactly on the slate's grid of 1000 by 1000. | The limit on rounding, below. That true copies get full marks even if they're shaky, turned or mirrored, and that the page hands in what was drawn. |
+| Stroke order, overall size and position never affect the grade. | Shuffling any drawing's strokes, moving it, and resizing it by any ratio gives the same marks and mistakes (fairness.stet). That's for points that land exactly on the slate's grid, which is a million steps across. | That a mouse's drawing does land there when it's moved by whole pixels, doubled or tripled. The limit on rounding for other copies, below. That true copies get full marks even if they're shaky, turned or mirrored, and that the page hands in what was drawn. |
 | Each drawn shape matches at most one original shape. | No matching can use a drawn shape twice (matching.stet). Every original shape is either matched with a drawn one that isn't a smudge, or listed as missing (marking.stet). | That ties go to the nearer shape. |
 | Stopping the search early never costs a pass. | If any matching would pass, the one that's used loses no more marks than it does (marking.stet). That's for any drawing, and any diagram of fewer than 100 shapes. | That a drawing which can't pass gets its best matching too, on the four-shape paper alone. |
 | Every deformity corresponds to one listed mistake. | Given the matching, every listed mistake is a real difference, and every difference is listed, just once (marking.stet). There's one note for each mistake, with its cost and one deformity (verdict.stet). A demon paints each deformity that it's given once (paint/creature.stet). | Which of the seven deformities a mistake causes, and how each looks. That the report, the red chalk and the demon are given those notes. That no number covers another, on the slate or at any site on the demon. |
 | The marks are as described above. | What a diagram is worth, what each mistake costs, and that the costs add up to what scheme.stet says is lost. A distinction means no mistakes, and a pass means losing at most a quarter of the marks (marking.stet). | That the report shows those numbers. |
 | The player can see how a stroke was recognized, and redo it. | Each stroke has one reading, with its own letter and position. Its kind was recognized from that stroke alone, and is the kind that's marked (wording.stet, shape.stet). A redo replaces the stroke at the chosen position and no other, even on a full slate (chalkwork.stet). | The links that a reading lists, the colors and labels on the slate, that a row's buttons pass on its reading's position, and Undo. |
 
-It's also proved that the slate never holds more than twelve strokes, and that adding to the yearbook never lowers a best grade or gives one that wasn't earned. The three `tested claim`s in exam.stet aren't proved, but are checked after each event of the page tests. Redo and Rub out check at run time that their stroke exists.
+It's also proved that the slate never holds more than twelve strokes, and that a portrait has its verdict's grade and deformities. Adding one to the yearbook never lowers a best grade, gives none but that portrait's, and drops only the oldest of nineteen demons. That the page saves the portrait is only tested. The three `tested claim`s in exam.stet aren't proved, but are checked after each event of the page tests. Redo and Rub out check at run time that their stroke exists.
 
-On a crowded demon the deformities overlap, and a number may lie on a neighbor of its own deformity. How the page sounds isn't tested. Drawing needs a pointer, so it can't be played by keyboard alone.
+It's only tested that no line of a diagram hides another, and that a missing shape is dotted in as its own kind. Where that's dotted is a best guess, so tracing it may not mend the drawing. How the page sounds isn't tested.
 
 ### The limit on rounding
 
-Strokes are rounded to the grid, so a smaller or shifted copy isn't quite the same drawing. **That can tip a gap or an overshoot that's within two grid steps (0.2% of the slate) of the edge of its allowance,** and so change the marks, and even the grade. It changes the marks of about one loose copy in 25 that's shrunk from the whole slate to 30% of its width. fairness.tests checks this limit on 240 loose copies at three sizes, and that drawing their strokes from the other end changes no marks.
-
-Rounding can tip other close calls too, though it tipped none in those copies: a stroke that's on the border between two kinds, a ring with a tail that only just gets round, a shape that lies as much inside a ring's line as outside it, and a tip that only just reaches a line which it also meets elsewhere. The readings show how each came out before the drawing is handed in.
+A finger or a pen reports fractions of a pixel, and a copy may be resized by any ratio. Those points are rounded to the grid, which moves them by less than a thousandth of a pixel. That can still tip a close call, such as a gap at the very edge of its allowance. It changed the grade of 1 in 30,000 loose copies that were shrunk to 30%. fairness.tests checks that it changes nothing in 240 loose copies at three sizes, and nor does drawing their strokes from the other end. The readings show how each close call came out before the drawing is handed in.
 
 ## Stet's parts
 
