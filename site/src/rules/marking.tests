@@ -203,3 +203,8 @@ test "on the hardest paper, leaving out one shape or adding strays is marked as 
   cluttered = invent(:archdemon, candidate) + List.filled_by(3, _ => any_shape(edit rng))
   expect mark(original, figure(cluttered)).mistakes is [:stray(_), :stray(_), :stray(_)]
 }
+
+test "a bar that's left out isn't taken for another bar, with a crossing gone wrong" {
+  diagram = invent(:archdemon, 56)
+  expect mark(figure(diagram), figure(diagram[..4] + diagram[5..])).mistakes == [:missing(6)]
+}
