@@ -208,3 +208,14 @@ test "a bar that's left out isn't taken for another bar, with a crossing gone wr
   diagram = invent(:archdemon, 56)
   expect mark(figure(diagram), figure(diagram[..4] + diagram[5..])).mistakes == [:missing(6)]
 }
+
+test "on any paper, a turned copy that lacks any one shape has just that mistake" (
+  paper: Paper,
+  candidate: Candidate,
+) {
+  set_time_limit(2m)
+  diagram = invent(paper, candidate)
+  var strokes = redrawn(diagram, point => Point(1000.0 - point.y, point.x))
+  strokes.remove(candidate % paper.shape_count)
+  expect mark(figure(diagram), figure(strokes)).mistakes is [:missing(_)]
+}
