@@ -31,7 +31,7 @@ There are six papers, of three to eight shapes. The browser keeps your best grad
 - There's a mark for each shape, and one for each *link*, which is any two shapes that aren't simply apart. Touching a ring from inside differs from touching it from outside, and from floating in it. How often or where two shapes meet doesn't matter, so a turned or mirrored copy is as good as a straight one.
 - A wrong relation, a shape of the wrong kind and an extra stroke each lose a mark. A missing shape is one mistake, which loses its links too. A link between two missing shapes is lost once, and marks stop at zero.
 - Three quarters of the marks is a pass, and no mistakes is a distinction. A second try counts like a first.
-- A small gap or overshoot counts as a touch. The allowance is about a tenth of the two shapes' size. An overshoot is measured straight out from the other shape. Bars and hooks that make a narrow X cross too, if all four arms are over twice the allowance.
+- A small gap or overshoot counts as a touch. The allowance is about a tenth of the two shapes' size. An overshoot is measured straight out from the other shape. Bars and hooks that meet once in a narrow X cross too, if all four arms are over twice the allowance.
 - Shapes are matched in the way that loses the fewest marks, and a smudge matches nothing. For a drawing that can't pass however it's matched, the search may stop early with a slightly worse matching.
 - The slate takes twelve strokes. One that spans less than 1.2% of it is taken for a slip, and isn't drawn.
 
@@ -44,7 +44,7 @@ Recognizing a stroke's kind, and how two shapes are related, is only tested. Wha
 | Rule | Proved | Only tested |
 |-|-|-|
 | Stroke order, overall size and position never affect the grade. | Shuffling any drawing's strokes, moving it, and resizing it by any ratio gives the same marks and mistakes (fairness.stet). That's for points that land exactly on the slate's grid, which is a million steps across. | That a mouse's drawing does land there when it's moved by whole pixels, doubled or tripled. The limit on rounding for other copies, below. That true copies get full marks even if they're shaky, turned or mirrored, and that the page hands in what was drawn. |
-| Each drawn shape matches at most one original shape. | No matching can use a drawn shape twice (matching.stet). Every original shape is either matched with a drawn one that isn't a smudge, or listed as missing (marking.stet). | That ties go to the nearer shape. |
+| Each drawn shape matches at most one original shape. | No matching can use a drawn shape twice (matching.stet). Every original shape is either matched with a drawn one that isn't a smudge, or listed as missing (marking.stet). | That a tie goes to the missing shape with more links, and then to the nearer shape. That a copy which lacks one shape has just that mistake. |
 | Stopping the search early never costs a pass. | If any matching would pass, the one that's used loses no more marks than it does (marking.stet). That's for any drawing, and any diagram of fewer than 100 shapes. | That a drawing which can't pass gets its best matching too, on the four-shape paper alone. |
 | Every deformity corresponds to one listed mistake. | Given the matching, every listed mistake is a real difference, and every difference is listed, just once (marking.stet). There's one note for each mistake, with its cost and one deformity (verdict.stet). A demon paints each deformity that it's given once (paint/creature.stet). | Which of the seven deformities a mistake causes, and how each looks. That the report, the red chalk and the demon are given those notes. That no number covers another, on the slate or at any site on the demon. |
 | The marks are as described above. | What a diagram is worth, what each mistake costs, and that the costs add up to what scheme.stet says is lost. A distinction means no mistakes, and a pass means losing at most a quarter of the marks (marking.stet). | That the report shows those numbers. |

@@ -77,7 +77,7 @@ pub fn Meeting.is_clear_by(self, margin: F64) -> Bool {
   @relation_given(3.0) == @relation_given(@slack + margin)
 }
 
-pub fn Meeting.relation_given(self, slack: F64) -> Relation {
+fn Meeting.relation_given(self, slack: F64) -> Relation {
   if @overshoot > slack { return :crosses }
   if @nearest.0.distance(@nearest.1) > slack { return @nesting }
   match @nesting {

@@ -8,10 +8,13 @@ import ./scheme { are_misrelated, is_misshapen, is_taken, marks_lost, relations_
 
 part proofs/search
 
-// A penalty counts lost marks first. Ties go to the matching whose partners lie closest together,
-// which is the one that a person would expect.
+// A penalty counts lost marks first. In a tie, it's better for a link to go with a missing shape
+// than to be a mistake of its own. After that, the partners that lie closest together win, since
+// they're the ones that a person would expect.
 const farthest = 2000
-const one_mark = 100 * farthest
+const one_link = 10 * farthest
+const heaviest_tie = 10 * one_link
+const one_mark = 100 * heaviest_tie
 
 // A scribble can be matched in millions of equally bad ways. So after this many steps, the search
 // only goes on looking for matchings that are good enough to pass.
@@ -56,7 +59,7 @@ pub fn best_matching(
   search.best?.matching else panic("exploring always finds a matching")
 }
 
-// A matching that's good enough to pass. With a hundred shapes, distances could add up to a mark.
+// A matching that's good enough to pass. With a hundred shapes, ties could add up to a mark.
 pub spec fn is_contender(
   rival: Matching,
   original: Figure,
@@ -74,7 +77,12 @@ fn choices_for(shape: Int, original: Figure, drawn: Figure) -> List<Choice> {
   wanted = original.shapes[shape]
 
   // Going without a partner loses a mark, and leaves one more drawn shape as a stray.
-  var choices: List<Choice> = [Choice { partner: none, penalty: 2 * one_mark + farthest }]
+  var tie = heaviest_tie
+  for other in 0..original.shapes.size {
+    if original.are_linked(shape, other) and tie > one_link { tie -= one_link }
+  }
+
+  var choices: List<Choice> = [Choice { partner: none, penalty: 2 * one_mark + tie }]
   for partner, found in drawn.shapes {
     if found.kind == :smudge { continue }
     distance = center_of(wanted.outline).distance(center_of(found.outline))

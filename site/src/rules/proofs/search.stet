@@ -26,7 +26,7 @@ spec fn spent(original: Figure, drawn: Figure, partners: [Int?]) -> Int {
 
 // Whether a penalty is these marks, and the distances of this many choices.
 spec fn comes_to(penalty: Int, marks: Int, choice_count: Int) -> Bool {
-  marks * one_mark <= penalty <= marks * one_mark + choice_count * farthest
+  marks * one_mark <= penalty <= marks * one_mark + choice_count * heaviest_tie
 }
 
 // A shape has a choice for each partner that's still free, and for none, at the right price.
@@ -70,7 +70,7 @@ spec fn is_sound(best: Solution, original: Figure, drawn: Figure) -> Bool {
 
 // The highest that a matching's penalty can be, however far apart its partners lie.
 spec fn ceiling(rival: Matching, original: Figure, drawn: Figure) -> Int {
-  spent(original, drawn, rival.partners) * one_mark + rival.partners.size * farthest
+  spent(original, drawn, rival.partners) * one_mark + rival.partners.size * heaviest_tie
 }
 
 // Whether no passing matching that begins with `settled` could have a lower penalty in marks.
@@ -125,7 +125,8 @@ proof fn cheapest_is_a_bound(
   require are_left_after(settled, unsettled, original, drawn), 0 <= count <= unsettled.size
   claim spent(original, drawn, settled) * one_mark
       + unsettled[..count].sum(choices => cheapest(choices))
-    <= spent(original, drawn, rival.partners[..settled.size + count]) * one_mark + count * farthest
+    <= spent(original, drawn, rival.partners[..settled.size + count]) * one_mark
+      + count * heaviest_tie
 
   if count == 0 { return }
   cheapest_is_a_bound(rival, settled, unsettled, original, drawn, count - 1)
