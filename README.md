@@ -56,7 +56,7 @@ It's only tested that no line of a diagram hides another, and that a missing sha
 
 ### The limit on rounding
 
-A finger or a pen reports fractions of a pixel, and a copy may be resized by any ratio. Those points are rounded to the grid, which moves them by less than a thousandth of a pixel. That can still tip a close call, such as a gap at the very edge of its allowance. It changed the grade of 1 in 30,000 loose copies that were shrunk to 30%. fairness.tests checks that it changes nothing in 240 loose copies at three sizes, and nor does drawing their strokes from the other end. The readings show how each close call came out before the drawing is handed in.
+A finger or a pen reports fractions of a pixel, and a copy may be resized by any ratio. Those points are rounded to the grid, which moves them by less than a thousandth of a pixel. That can still tip a close call, such as a gap at the very edge of its allowance. It changed the grade of 2 in 30,000 loose copies that were shrunk to 30%. fairness.tests checks that it changes nothing in 240 loose copies at three sizes, and nor does drawing their strokes from the other end. The readings show how each close call came out before the drawing is handed in.
 
 ## Stet's parts
 
