@@ -9,15 +9,6 @@ It's a web page written in Stet. Stet's pages are experimental, and this one has
     stet prove
     stet release        # writes the site to site/dist
 
-## Questions for the owner
-
-1. **Should a very small stroke count?** One that spans less than 1.2% of the slate is taken for a slip. So size does matter there: a copy that's about a tenth of the slate across can lose its smallest ring, which the player sees at once. The alternative is that every tap leaves a stray.
-2. **Must a failing drawing get its very best marks?** The search stops early for one that can't pass. On the last paper, that cost one or two marks in 5 of 300 random drawings of eight shapes, and 18 of 300 of twelve. It never changes the grade. The alternative is a longer wait after Summon.
-3. **Must every deformity be plain to see?** From the ninth on the flanks, or the tenth on the head, they grow behind the others, and a number may lie on a neighbor. The alternative is smaller deformities on a crowded demon.
-4. **Should it be playable by keyboard alone?** Everything is, except drawing. That would need a way to place ready-made shapes, which skips recognition.
-5. **Should a drawing outlast a reload?** The browser asks before it's lost, though a phone may not. The alternative is to save the exam in progress.
-6. **Should a second try count?** It does, even after the player has looked at the original for as long as they like. The alternative is to keep only first tries in the yearbook.
-
 ## Playing
 
 1. Press **Show the diagram**, and study it until the time runs out.
@@ -26,14 +17,42 @@ It's a web page written in Stet. Stet's pages are experimental, and this one has
 
 There are six papers, of three to eight shapes. The browser keeps your best grade for each, and a yearbook of your last 18 demons. **Challenge a friend** copies a link to the same diagram.
 
+- That's practice, where a second try counts like a first, even after you've studied the original.
+- A practice drawing isn't kept across a reload. The browser asks before it's lost, though a phone may not.
+- Everything can be done by keyboard except drawing, which needs a pointer.
+- From the ninth deformity on the flanks, or the tenth on the head, they grow behind the others, and a number may lie on a neighbor.
+
+## The finals
+
+**Sit the finals** takes a random candidate through all six papers in order, with the same diagrams, study times and marking as in practice. You get one look at each diagram, and one hand-in. Each paper enters the yearbook once.
+
+- **Leaving.** The browser keeps one open sitting. Choosing a practice paper pauses it. Resuming or reloading brings back the same paper, with its strokes or its marked result, but not Undo's history. A look is spent once it begins, so whoever leaves while studying returns to a blank slate. Hiding the tab only stops the clock, as in practice.
+- **Abandoning** asks first, gives no degree, and leaves the yearbook and the latest transcript alone.
+- **Tabs.** Every tab that's in the finals follows the one sitting, and the first Summon of a paper counts. A stroke in one tab ends a look that's still going on in another.
+- **Secrets.** Practice never shows a diagram that the open sitting hasn't marked, even if another candidate happens to have the same one. It calls another candidate and says why, and does so at once in a tab that was already on that diagram, whose drawing is lost. An earlier transcript won't reopen such a paper either.
+- **Saving.** A look or a hand-in that the browser can't save is refused, since a reload would give it back. A saved sitting that can't be read is dropped.
+
+The sixth Summon ends the sitting. Its marks are added up, and it gets the best class that fits, without rounding.
+
+| Class | Share of the marks | Resits allowed |
+|-|-|-|
+| First | 90% | none |
+| Second | 75% | one |
+| Third | 60% | two |
+
+Anything less is No degree. At graduation the demon makes a speech, in a mortarboard if it has a degree. Each row of the transcript reopens its paper, and the latest transcript is kept for later visits.
+
+- **The best degree** shows by the finals button. The higher class wins, then the higher share of marks, and a tie keeps the earlier. No degree is never kept as the best.
+- **A challenge link,** `?finals=N`, begins an unofficial sitting for candidate N, which never changes the best degree. If N's sitting is open, it's resumed as it is. If another is, the page asks before abandoning that, and declining leaves it paused. An N that's no candidate opens practice. The page then changes its address, so a reload never starts a sitting.
+
 ## How it's marked
 
 - There's a mark for each shape, and one for each *link*, which is any two shapes that aren't simply apart. Touching a ring from inside differs from touching it from outside, and from floating in it. How often or where two shapes meet doesn't matter, so a turned or mirrored copy is as good as a straight one.
 - A wrong relation, a shape of the wrong kind and an extra stroke each lose a mark. A missing shape is one mistake, which loses its links too. A link between two missing shapes is lost once, and marks stop at zero.
-- Three quarters of the marks is a pass, and no mistakes is a distinction. A second try counts like a first.
+- Three quarters of the marks is a pass, and no mistakes is a distinction.
 - A small gap or overshoot counts as a touch. The allowance is about a tenth of the two shapes' size. An overshoot is measured straight out from the other shape. Bars and hooks that meet once in a narrow X cross too, if all four arms are over twice the allowance.
-- Shapes are matched in the way that loses the fewest marks, and a smudge matches nothing. For a drawing that can't pass however it's matched, the search may stop early with a slightly worse matching.
-- The slate takes twelve strokes. One that spans less than 1.2% of it is taken for a slip, and isn't drawn.
+- Shapes are matched in the way that loses the fewest marks, and a smudge matches nothing. For a drawing that can't pass however it's matched, the search may stop early with a slightly worse matching, which never changes the grade. On the last paper, that cost one or two marks in 5 of 300 random drawings of eight shapes, and 18 of 300 of twelve. Those marks count toward a degree as they stand.
+- The slate takes twelve strokes. One that spans less than 1.2% of it is taken for a slip, and isn't drawn. So a copy that's about a tenth of the slate across can lose its smallest ring, which the player sees at once.
 
 ## The rules that it keeps
 
