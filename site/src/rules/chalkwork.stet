@@ -3,6 +3,9 @@ import ./stroke { Stroke }
 
 pub const max_strokes = 12
 
+// A slate's strokes, as they're saved and handed in.
+pub type Script = List<Stroke> where it.size <= max_strokes
+
 pub type Chalkwork {
   pub readonly strokes: List<Stroke>,
   // The position of the stroke that the next one will replace.
