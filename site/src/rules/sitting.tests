@@ -1,0 +1,74 @@
+import ./transcript { copies, copy_of }
+
+// A sitting that has just handed in the last of these scripts.
+pub fn sitting_after(
+  scripts: [Script],
+  candidate: Candidate = 1,
+  is_official: Bool = true,
+) -> Sitting {
+  var sitting = Sitting(candidate, is_official)
+  for i, script in scripts {
+    if i > 0 { expect sitting.advance(candidate, Paper.all[i - 1], :go_on) }
+    expect sitting.advance(candidate, Paper.all[i], :look)
+    expect sitting.advance(candidate, Paper.all[i], :hand_in(script))
+  }
+
+  sitting
+}
+
+test "a paper has one look and one hand-in, and then leads to the next" {
+  (first_try, second_try) = (copy_of(:imp, extras: 1), copy_of(:imp))
+  var sitting = Sitting(1, true)
+  expect not sitting.advance(1, :imp, :hand_in(first_try))
+  expect not sitting.advance(2, :imp, :look) and not sitting.advance(1, :gremlin, :look)
+  expect sitting.advance(1, :imp, :look) and not sitting.advance(1, :imp, :look)
+  expect sitting.advance(1, :imp, :chalk(second_try)) and sitting.slate() == second_try
+  expect sitting.advance(1, :imp, :hand_in(first_try))
+  expect not sitting.advance(1, :imp, :hand_in(second_try))
+  expect not sitting.advance(1, :imp, :chalk(second_try))
+  expect sitting.paper() == :imp and sitting.slate() == first_try
+  expect sitting.advance(1, :imp, :go_on) and not sitting.advance(1, :imp, :go_on)
+  expect sitting.paper() == :gremlin and sitting.slate() == []
+}
+
+test "the sixth hand-in ends the sitting" {
+  expect sitting_after(copies([0, 0, 0, 0, 0])).transcript() is none
+  var sitting = sitting_after(copies([0, 0, 0, 0, 0, 0]))
+  expect sitting.is_over() and sitting.transcript()?.scripts == sitting.scripts
+  expect not sitting.advance(1, :archdemon, :go_on)
+}
+
+test "a diagram is secret until it's marked, whoever else has it" {
+  sitting = sitting_after(copies([0]))
+  expect Paper.all.filter(paper => not sitting.keeps_secret(1, paper)) == [:imp]
+  expect not sitting.keeps_secret(2, :gremlin)
+  expect Sitting(811, true).keeps_secret(1245, :imp)
+  expect not Sitting(811, true).keeps_secret(1245, :gremlin)
+}
+
+test "a sitting reads back exactly as it was saved" (sitting: Sitting) {
+  expect json.try_decode<Sitting>(json.encode(sitting)) == sitting
+}
+
+fn is_readable(scripts: Str, progress: Str, candidate: Int = 1) -> Bool {
+  saved = `{"candidate":`
+    + "{candidate}"
+    + `,"is_official":true,"scripts":[`
+    + scripts
+    + `],"progress":`
+    + progress
+    + `}`
+  json.try_decode<Sitting>(saved) is not none
+}
+
+test "a sitting that couldn't have been played can't be read" {
+  stroke = `[{"x":0,"y":0},{"x":90000,"y":0}]`
+  script = "[{stroke}]"
+  expect is_readable(script, `"marked"`) and is_readable(script, `{"drawing":[]}`)
+  expect not is_readable(script, `"marked"`, candidate: 100_000)
+  expect not is_readable("", `"marked"`)
+  expect not is_readable(List.filled(6, script).join(","), `"waiting"`)
+  expect not is_readable(List.filled(7, script).join(","), `"marked"`)
+  expect not is_readable("[{List.filled(13, stroke).join(",")}]", `"marked"`)
+  expect not is_readable("[[]]", `"marked"`)
+}
