@@ -63,7 +63,7 @@ h1 {
   box-shadow: 0 0 0 1px #ffffff14, 0 12px 32px #0008;
   object-fit: cover;
   object-position: 50% 85%;
-  scroll-margin-top: 100px;
+  scroll-margin-top: 200px;
 }
 
 .controls {

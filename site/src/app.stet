@@ -8,6 +8,7 @@ import ./exam
 import ./sound
 import ./views/briefing { Briefing }
 import ./views/controls { Controls }
+import ./views/finals_bar { FinalsBar }
 import ./views/gallery { Gallery }
 import ./views/papers { Papers }
 import ./views/readings { Readings }
@@ -45,6 +46,7 @@ view Page() {
 
   <div class="hall dark" on.keydown={hear_key(event)}>
     <header><h1>"Summoning Circle Exam"</h1><Papers/><SoundSwitch/></header>
+    <FinalsBar/>
     <main class="desk" data-phase={exam.phase.name}>
       <Stage/>
       <Speech/>

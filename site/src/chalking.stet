@@ -1,6 +1,6 @@
 // The player's drawing, and the stroke that they're in the middle of.
 import extra/undo
-import ./rules/chalkwork { Chalkwork }
+import ./rules/chalkwork { Chalkwork, Script }
 import ./rules/drawing { Drawing }
 import ./rules/geometry { in_units }
 import ./rules/stroke { Frame, Spot, Stroke }
@@ -16,7 +16,7 @@ var history = undo.History<Chalkwork>.new()
 
 pub var gesture: Gesture? = none
 
-live strokes = @work.strokes
+pub live strokes = @work.strokes
 pub live redoing = @work.redoing
 pub live drawing = Drawing(@strokes)
 pub live is_blank = @strokes.is_empty()
@@ -71,8 +71,8 @@ pub fn undo_last() {
   @history.undo(edit @work)
 }
 
-pub fn start_afresh() {
-  wipe()
+pub fn start_from(strokes: Script) {
+  change_to(Chalkwork(strokes: strokes))
   @history.clear()
 }
 

@@ -1,13 +1,11 @@
 import test_tabs { BrowserTab, TestColor, css, role, wait }
 import ./player {
-  color_on_slate, draw, has_chalk, open_exam, rough_bar, rough_hook, rough_ring, slate,
+  color_on_slate, draw, has_chalk, open_exam, readings, rough_bar, rough_hook, rough_ring, slate,
   start_drawing, summon,
 }
 import ./rules/hands { bar, octagon, through }
 
 with test_tabs
-
-fn readings(tab: BrowserTab) -> List<Text> { tab.texts(css(".readings p")) }
 
 // Chalk is speckled, so this takes the strongest of a few pixels.
 fn chalk_near(tab: BrowserTab, x: F64, y: F64) -> TestColor {

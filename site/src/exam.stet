@@ -1,14 +1,19 @@
 // Who is being examined, and how far the exam has got.
 import router
 import storage
+import widgets/dialog
 import ./chalking
+import ./registry
+import ./rules/chalkwork { Script }
 import ./rules/diagram { invent }
 import ./rules/drawing { Drawing }
 import ./rules/paper { Candidate, Paper, candidate_count }
+import ./rules/sitting { Step }
 import ./rules/verdict { Note, Verdict }
 import ./rules/yearbook { Portrait, Yearbook }
 import ./sound
 
+pub type Room = practice | finals
 pub type Phase = waiting | studying | drawing | summoned
 
 const tick = 100ms
@@ -21,6 +26,7 @@ pub var paper =
   Paper.from_name(router.query("paper") else "") else @saved.value.first_paper_to_pass()
 
 pub var candidate = linked_candidate() else any_candidate()
+pub var room = Room.practice
 pub var phase = Phase.waiting
 pub var time_left = 0s
 pub var verdict: Verdict? = none
@@ -36,8 +42,15 @@ pub var shows_original = false
 pub live original = Drawing(invent(@paper, @candidate))
 pub live spotlit_mistake = @notes.first_where(note => note.number == @spotlight)?.mistake
 pub live grade = if @is_all_told { @verdict.map(told => told.marking.grade()) } else { none }
-pub live has_work_to_lose = @phase == :drawing and not chalking.is_blank
 pub live study_time = 1s * @paper.study_seconds
+
+// Only the finals keep a drawing, so in practice any stroke is unsaved.
+pub live has_unsaved_work = @phase == :drawing
+  and if @room == :finals {
+    chalking.strokes != registry.sitting?.slate()
+  } else {
+    not chalking.is_blank
+  }
 
 // A result is saved at once, but doesn't show in the yearbook until the player has been told.
 pub live yearbook = if @phase == :summoned and not @is_all_told {
@@ -61,9 +74,15 @@ tested claim (@verdict is not none) == (@phase == :summoned)
 tested claim @phase == :drawing or (chalking.gesture is none and chalking.redoing is none)
 
 fn linked_candidate() -> Candidate? { Candidate.of(try (try router.query("candidate")).to_int()) }
-fn any_candidate() -> Candidate { Random.below(candidate_count) }
+pub fn any_candidate() -> Candidate { Random.below(candidate_count) }
+
+// In the finals, a look or a hand-in has to be on record before anything comes of it.
+fn is_allowed(step: Step) -> Bool {
+  @room != :finals or registry.advance(@candidate, @paper, step)
+}
 
 pub fn show_diagram() {
+  if not is_allowed(:look) { return }
   @time_left = @study_time
   @phase = :studying
 }
@@ -83,13 +102,19 @@ task count_down {
 }
 
 task guard_the_drawing {
-  run while @has_work_to_lose
+  run while @has_unsaved_work
 
   await router.ask_before_leaving("Abandon this drawing?")
 }
 
+pub fn agrees_to_leave() -> Bool {
+  not @has_unsaved_work
+    or await dialog.confirm("Abandon this drawing?", accept: "Abandon it", decline: "Keep drawing")
+}
+
 pub fn hand_in() {
   if @phase != :drawing or chalking.is_blank { return }
+  if not is_allowed(:hand_in(chalking.strokes)) { return }
   chalking.put_down_chalk()
   outcome = Verdict(@original, chalking.drawing)
   portrait = Portrait(@candidate, @paper, outcome)
@@ -101,7 +126,7 @@ pub fn hand_in() {
 }
 
 task break_the_news {
-  run while @phase == :summoned
+  run while @phase == :summoned and not @is_all_told
 
   outcome = copy @verdict else return
   await sleep(time_to_arrive)
@@ -125,14 +150,32 @@ pub fn try_again() {
 }
 
 pub fn call_next_candidate(chosen: Paper) {
-  clear_desk()
-  @paper = chosen
-  @candidate = any_candidate()
+  enter(:practice, any_candidate(), chosen)
   router.replace("?paper={@paper.name}&candidate={@candidate}")
 }
 
+pub fn enter(room: Room, candidate: Candidate, paper: Paper) {
+  clear_desk()
+  (@room, @candidate, @paper) = (room, candidate, paper)
+}
+
+pub fn restore_drawing(strokes: Script) {
+  chalking.start_from(strokes)
+  @phase = :drawing
+}
+
+// Shows a paper that was handed in earlier, all at once, and adds nothing to the yearbook.
+pub fn restore_result(strokes: Script) {
+  chalking.start_from(strokes)
+  outcome = Verdict(@original, chalking.drawing)
+  @notes = outcome.notes
+  @verdict = outcome
+  @is_all_told = true
+  @phase = :summoned
+}
+
 fn clear_desk() {
-  chalking.start_afresh()
+  chalking.start_from([])
   @phase = :waiting
   @verdict = none
   @notes = []

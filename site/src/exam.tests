@@ -1,14 +1,12 @@
-import test_tabs { BrowserTab, css, role, wait }
+import test_tabs { css, role, wait }
 import ./player {
-  drag_through, draw, has_chalk, open_exam, rough_bar, rough_hook, rough_ring, start_drawing,
-  summon,
+  drag_through, draw, has_chalk, open_exam, portraits, rough_bar, rough_hook, rough_ring,
+  start_drawing, summon,
 }
 import ./rules/geometry { Point }
 import ./rules/hands { bar }
 
 with test_tabs
-
-fn portraits(tab: BrowserTab) -> List<Text> { tab.texts(css(".yearbook li")) }
 
 test "a pass leads on to the next paper, and is remembered" {
   tab = start_drawing()

@@ -1,18 +1,17 @@
 // What page tests do as a player, and how they look at the slate.
+import json
 import test_tabs { BrowserTab, TestColor, becomes_true, css, open_blank_tab }
 import ./rules/geometry { Point, path_of }
 import ./rules/hands { bar, octagon, through }
 import ./rules/paper { Candidate, Paper }
+import ./rules/sitting { Sitting }
 import ./rules/stroke { Stroke }
 
 pub const slate = css("#slate")
 
 // The usual diagram has a large ring, a bar right across it, and a hook that crosses it.
 pub fn open_exam(paper: Paper = :imp, candidate: Candidate = 1) -> BrowserTab {
-  tab = open_blank_tab()
-  tab.set_frame_rate(4)
-  tab.visit("/?paper={paper.name}&candidate={candidate}")
-  tab
+  open_page("/?paper={paper.name}&candidate={candidate}")
 }
 
 // Turns slate units into pixels.
@@ -32,8 +31,7 @@ pub const rough_hook = through([(400, 500), (400, 800), (350, 850), (300, 790)])
 
 pub fn start_drawing(paper: Paper = :imp, candidate: Candidate = 1) -> BrowserTab {
   tab = open_exam(paper: paper, candidate: candidate)
-  tab.click("Show the diagram")
-  tab.click("I have it")
+  take_a_look(tab)
   tab
 }
 
@@ -55,5 +53,30 @@ pub fn drag_through(tab: BrowserTab, pixels: [Point]) {
 
 pub fn summon(tab: BrowserTab) {
   tab.click("Summon")
-  expect becomes_true(5s, () => tab.is_visible("Try again"))
+  expect becomes_true(5s, () => tab.is_visible("Original"))
+}
+
+pub fn portraits(tab: BrowserTab) -> List<Text> { tab.texts(css(".yearbook li")) }
+pub fn readings(tab: BrowserTab) -> List<Text> { tab.texts(css(".readings p")) }
+
+// Which paper of the finals this is, and the marks so far.
+pub fn standing(tab: BrowserTab) -> Text {
+  tab.texts(css(".finals :is(.place, .so-far)")).join(", ")
+}
+
+pub fn open_page(address: Str, sitting: Sitting? = none) -> BrowserTab {
+  tab = open_blank_tab()
+  tab.set_frame_rate(4)
+  if sitting is some(saved) { tab.store(:local, "sitting", json.encode(saved)) }
+  tab.visit(address)
+  tab
+}
+
+pub fn open_finals(sitting: Sitting = Sitting(1, true)) -> BrowserTab {
+  open_page("/?sitting=latest", sitting: sitting)
+}
+
+pub fn take_a_look(tab: BrowserTab) {
+  tab.click("Show the diagram")
+  tab.click("I have it")
 }

@@ -14,7 +14,11 @@ pub type Chalkwork {
   claim @strokes.size <= max_strokes
   claim if @redoing is some(position) { 0 <= position < @strokes.size }
 
-pub fn Chalkwork.new() -> Chalkwork { Chalkwork { strokes: [], redoing: none } }
+pub fn Chalkwork.new(strokes: Script = []) -> Chalkwork {
+  claim result.strokes == strokes
+
+  Chalkwork { strokes, redoing: none }
+}
 
 pub fn Chalkwork.is_out_of_chalk(self) -> Bool { @strokes.size >= max_strokes and @redoing is none }
 

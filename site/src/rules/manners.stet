@@ -1,6 +1,6 @@
 // The candidates' names, and the polite things that they say.
 import ./marking { Grade }
-import ./paper { Candidate }
+import ./paper { Candidate, Paper }
 
 // The lists' sizes have no common factor, so that names and remarks come in every combination.
 const first_names: List<Text> = [
@@ -45,6 +45,24 @@ pub fn farewell(candidate: Candidate, grade: Grade) -> Text {
   }
 
   pick(remarks, candidate)
+}
+
+pub table finals_greeting(paper: Paper) -> Str {
+  :imp       => "My finals! Six papers, and one look at each. I’ve had my horns pressed specially."
+  :gremlin   => "One down. I’ve been put back as I was, so do feel free to start afresh."
+  :fiend     => "They say that the third paper is where most candidates lose their heads."
+  :horror    => "Halfway! Would you care for a biscuit? They’re only slightly cursed."
+  :duke      => "My tutor failed this one twice, and he still has the tentacles."
+  :archdemon => "The last paper. Whatever happens, it has been an honor to be drawn by you."
+}
+
+// The usual remarks on a resit hope for another try, and the finals have none.
+pub fn finals_regret(paper: Paper) -> Text {
+  if Int(paper) % 2 == 0 {
+    "Ah. Well, what’s chalked is chalked. I’ve taken the liberty of making a few notes."
+  } else {
+    "No, no, it barely hurts. Let us be brave, and say no more about it."
+  }
 }
 
 fn pick(choices: [Text], candidate: Candidate) -> Text { choices[candidate % choices.size] }

@@ -7,6 +7,7 @@ pub view Briefing() {
   <p class="aside">
     "{exam.paper.shape_count} shapes, shown for {exam.paper.study_seconds} seconds"
   </p>
+  if exam.room == :finals { <p class="red-ink">"You get one look, and one hand-in."</p> }
   <ol class="steps">
     <li>
       <strong>"Study"</strong>

@@ -4,6 +4,7 @@ import icons { Icon }
 import widgets/toasts
 import ../chalking
 import ../exam
+import ../finals
 
 pub view Controls() {
   <div class="controls" tabindex="-1">
@@ -36,6 +37,15 @@ view ResultControls() {
   <button aria-pressed={exam.shows_original} on.click={exam.toggle_original()}>
     <Icon name={icons.eye}/>"Original"
   </button>
+  match exam.room {
+    :practice => <PracticeControls/>
+    :finals => if exam.paper.next() is some(paper) {
+      <button class="primary" on.click={finals.go_on()}>"On to {paper.title}"</button>
+    }
+  }
+}
+
+view PracticeControls() {
   <button on.click={exam.try_again()}><Icon name={icons.rotate_ccw}/>"Try again"</button>
   <button class="primary" on.click={exam.call_next_candidate(exam.next_paper else exam.paper)}>
     if exam.next_paper is some(paper) { "On to {paper.title}" } else { "Next candidate" }

@@ -21,6 +21,7 @@ fn spot_under(event: PointerEvent) -> Spot { spot_at_pixel(Point(event.x, event.
 pub view Slate() {
   task repaint {
     restart on exam.phase,
+      exam.original.strokes,
       chalking.drawing.strokes,
       chalking.redoing,
       exam.notes.size,

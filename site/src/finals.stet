@@ -1,0 +1,98 @@
+// The ways into and out of the finals, and keeping the desk in step with the saved sitting.
+import router
+import widgets/dialog
+import widgets/toasts
+import ./chalking
+import ./exam
+import ./registry
+import ./rules/sitting { Sitting }
+
+task follow_the_address {
+  if router.query("sitting") is not none { return_to_sitting() }
+}
+
+pub action sit() {
+  skip if running
+
+  if not await exam.agrees_to_leave() { return }
+  registry.begin(exam.any_candidate(), true)
+  if registry.open_sitting is not none { return_to_sitting() }
+}
+
+pub action resume() {
+  skip if running
+
+  if await exam.agrees_to_leave() { return_to_sitting() }
+}
+
+pub action abandon() {
+  skip if running
+
+  candidate = registry.open_sitting?.candidate else return
+  if await dialog.confirm(
+    "Abandon the finals?",
+    detail: "There will be no degree. The portraits stay in the yearbook.",
+    accept: "Abandon them",
+    decline: "Carry on",
+    is_destructive: true,
+  ) {
+    registry.abandon(candidate)
+  }
+}
+
+pub fn go_on() { _ = registry.advance(exam.candidate, exam.paper, :go_on) }
+
+fn return_to_sitting() {
+  lay_out(registry.sitting else return)
+  router.replace("?sitting=latest")
+}
+
+fn lay_out(sitting: Sitting) {
+  exam.enter(:finals, sitting.candidate, sitting.paper())
+  match sitting.progress {
+    :waiting => {}
+    :drawing(strokes) => exam.restore_drawing(strokes)
+    :marked => exam.restore_result(sitting.slate())
+  }
+}
+
+fn is_laid_out(sitting: Sitting) -> Bool {
+  is_in_step = match sitting.progress {
+    :waiting => exam.phase == :waiting
+    :drawing(_) => exam.phase is :studying | :drawing
+    :marked => exam.phase == :summoned
+  }
+
+  is_in_step
+    and (exam.candidate, exam.paper) == (sitting.candidate, sitting.paper())
+    and chalking.strokes == sitting.slate()
+}
+
+// Whichever tab changed the sitting, this one catches up.
+task follow_the_sitting {
+  run while exam.room == :finals
+  restart on registry.sitting
+
+  if registry.sitting is some(sitting) {
+    if not is_laid_out(sitting) { lay_out(sitting) }
+  } else {
+    exam.call_next_candidate(exam.paper)
+    toasts.show("The finals have been abandoned, so this is practice.")
+  }
+}
+
+// This has to be below the task above, or it would save old strokes over another tab's.
+task save_the_strokes {
+  run while exam.room == :finals and exam.has_unsaved_work
+  restart on chalking.strokes
+
+  _ = registry.advance(exam.candidate, exam.paper, :chalk(chalking.strokes))
+}
+
+// Back can bring a page out of the browser's cache just as it was left, diagram and all.
+task end_the_look_on_leaving {
+  run while exam.room == :finals and exam.phase == :studying
+
+  await Window.wait_for(["pagehide"])
+  exam.hide_diagram()
+}

@@ -1,0 +1,45 @@
+// What the browser keeps of the finals, which every tab shares.
+import storage
+import widgets/toasts
+import ./rules/paper { Candidate, Paper }
+import ./rules/sitting { Sitting, Step }
+
+live saved_sitting = storage.slot<Sitting?>("sitting", none, shows_notice: false)
+
+// A sitting stays here once it's over, so that other tabs can catch up with its last paper.
+pub live sitting = @saved_sitting.value
+pub live open_sitting = still_open(@sitting)
+
+fn still_open(kept: Sitting?) -> Sitting? {
+  if kept is some(found) and not found.is_over() { found } else { none }
+}
+
+// Does nothing if a sitting is open.
+pub fn begin(candidate: Candidate, is_official: Bool) {
+  _ = change_sitting(kept => {
+    if still_open(kept) is not none { return false }
+    kept = Sitting(candidate, is_official)
+    true
+  })
+}
+
+pub fn abandon(candidate: Candidate) {
+  _ = change_sitting(kept => {
+    if still_open(kept)?.candidate != candidate { return false }
+    kept = none
+    true
+  })
+}
+
+pub fn advance(candidate: Candidate, paper: Paper, step: Step) -> Bool {
+  change_sitting(kept => edit kept is some(found) and found.advance(candidate, paper, step))
+}
+
+// A change that can't be saved is taken back, or a reload would give a second chance.
+fn change_sitting(make_change: pure fn(edit Sitting?) -> Bool) -> Bool {
+  (was, is_made) = @saved_sitting.change(kept => (copy kept, make_change(edit kept)))
+  if not is_made or not @saved_sitting.has_failed { return is_made }
+  @saved_sitting.change(kept => kept = copy was)
+  toasts.show("The finals can’t go on, because this browser won’t save them.", kind: :error)
+  false
+}

@@ -1,0 +1,53 @@
+// The strip above the desk, which offers the finals, or says how far they've got.
+import icons { Icon }
+import ../exam
+import ../finals
+import ../registry
+import ../rules/paper { Paper }
+import ../rules/transcript { outcomes_of, paper_count }
+
+pub view FinalsBar() {
+  <section class="finals" aria-label="Finals">
+    if exam.room == :finals { <Standing/> } else { <Invitation/> }
+    if registry.open_sitting is not none {
+      <button class="link abandon" on.click={finals.abandon()}>"Abandon the finals"</button>
+    }
+  </section>
+}
+
+view Invitation() {
+  if registry.open_sitting is none {
+    <button class="sit" on.click={finals.sit()}>
+      <Icon name={icons.graduation_cap}/>"Sit the finals"
+    </button>
+  } else {
+    <button class="sit" on.click={finals.resume()}>
+      <Icon name={icons.graduation_cap}/>"Resume the finals"
+    </button>
+  }
+}
+
+view Standing() {
+  live scripts = registry.sitting?.scripts else []
+  live scores = outcomes_of(exam.candidate, @scripts).map(outcome => outcome.score)
+
+  // A paper's marks aren't counted until the player has been told them.
+  live told = @scores.first_items(Int(exam.paper) + Int(exam.is_all_told))
+
+  <strong>
+    if registry.sitting?.is_official == false { "Unofficial finals" } else { "Finals" }
+  </strong>
+  <span class="place">"Paper {Int(exam.paper) + 1} of {paper_count}: {exam.paper.title}"</span>
+  <span class="pips" aria-hidden="true">
+    for paper in Paper.all {
+      <i class.present={paper == exam.paper} data-grade={@told.get(Int(paper))?.grade}></i>
+    }
+  </span>
+  <span class="so-far">
+    if @told.is_empty() {
+      "No marks yet"
+    } else {
+      "{@told.sum(score => score.marks)} of {@told.sum(score => score.out_of)} marks so far"
+    }
+  </span>
+}
