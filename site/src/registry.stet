@@ -1,10 +1,11 @@
 // What the browser keeps of the finals, which every tab shares.
 import storage
-import widgets/toasts
 import ./rules/paper { Candidate, Paper }
 import ./rules/sitting { Sitting, Step }
 
 live saved_sitting = storage.slot<Sitting?>("sitting", none, shows_notice: false)
+
+pub var cannot_save = false
 
 // A sitting stays here once it's over, so that other tabs can catch up with its last paper.
 pub live sitting = @saved_sitting.value
@@ -38,8 +39,7 @@ pub fn advance(candidate: Candidate, paper: Paper, step: Step) -> Bool {
 // A change that can't be saved is taken back, or a reload would give a second chance.
 fn change_sitting(make_change: pure fn(edit Sitting?) -> Bool) -> Bool {
   (was, is_made) = @saved_sitting.change(kept => (copy kept, make_change(edit kept)))
-  if not is_made or not @saved_sitting.has_failed { return is_made }
-  @saved_sitting.change(kept => kept = copy was)
-  toasts.show("The finals can’t go on, because this browser won’t save them.", kind: :error)
-  false
+  @cannot_save = is_made and @saved_sitting.has_failed
+  if @cannot_save { @saved_sitting.change(kept => kept = copy was) }
+  is_made and not @cannot_save
 }

@@ -12,6 +12,7 @@
 }
 
 strong { color: var(--gold); font-size: 1.15rem; font-variant: small-caps; letter-spacing: 0.04em }
+p { flex-basis: 100%; margin: 0; color: #ff9d92 }
 .place { color: white }
 .sit { border-color: var(--gold); background: none; color: var(--gold) }
 .sit:hover { background: #453160 }

@@ -12,6 +12,9 @@ pub view FinalsBar() {
     if registry.open_sitting is not none {
       <button class="link abandon" on.click={finals.abandon()}>"Abandon the finals"</button>
     }
+    if registry.cannot_save {
+      <p role="alert">"This browser won’t save the finals, so they have to wait. It may be full."</p>
+    }
   </section>
 }
 

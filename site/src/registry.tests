@@ -1,0 +1,136 @@
+import json
+import test_tabs { BrowserTab, css, role, wait }
+import ./player {
+  draw, has_chalk, open_finals, open_page, portraits, readings, rough_bar, rough_hook, rough_ring,
+  standing, summon, take_a_look,
+}
+import ./rules/sitting { sitting_after }
+import ./rules/stroke { Spot, Stroke }
+import ./rules/transcript { copies }
+
+with test_tabs
+
+// Another tab saves this, and the page doesn't hear of it, as if it were frozen.
+fn miss(tab: BrowserTab, saved: Sitting) {
+  tab.store(:local, "sitting", json.encode(saved), is_heard: false)
+}
+
+test "two tabs share one look and one hand-in, and both go on" {
+  set_time_limit(2m)
+  (first, second) = (open_finals(), open_page("/?sitting=latest"))
+  expect second.is_visible("Show the diagram")
+  first.click("Show the diagram")
+  expect has_chalk(first, 880, 480) and not has_chalk(second, 880, 480)
+  expect not second.is_visible("Show the diagram")
+  first.click("I have it")
+  draw(first, [rough_ring, rough_bar, rough_hook])
+  expect readings(second).size == 3
+  summon(first)
+  expect second.texts(css(".controls button")) == ["Original", "On to Gremlin"]
+  draw(second, [rough_bar])
+  second.click("On to Gremlin")
+  for tab in [first, second] {
+    expect standing(tab) == "Paper 2 of 6: Gremlin, 5 of 5 marks so far"
+    expect portraits(tab) == ["Agatha Gloomwick Imp · Distinction"]
+  }
+}
+
+test "a stroke in one tab ends the look in another, so the diagram can't be traced" {
+  set_time_limit(2m)
+  (first, second) = (open_finals(), open_page("/?sitting=latest"))
+  first.click("Show the diagram")
+  first.hide()
+  draw(second, [rough_hook])
+  first.show()
+  expect not has_chalk(first, 880, 480) and readings(first) == ["Hook A stands alone"]
+}
+
+test "a tab that missed the look can't take another" {
+  tab = open_finals()
+  var looked = Sitting(1, true)
+  expect looked.advance(1, :imp, :look)
+  miss(tab, looked)
+  tab.click("Show the diagram")
+  expect not has_chalk(tab, 880, 480) and tab.is_visible("Summon")
+}
+
+test "a tab that missed the first Summon catches up, whatever it does next" {
+  set_time_limit(3m)
+  tab = open_finals()
+  take_a_look(tab)
+  draw(tab, [rough_bar])
+  marked = sitting_after(copies([0]))
+  miss(tab, marked)
+  tab.click(each("Summon", "Wipe", "Undo"))
+  expect tab.texts(css(".result")) == ["Distinction 5 of 5 marks 4 needed to pass"]
+  expect portraits(tab) == [] and tab.stored(:local, "sitting") == json.encode(marked)
+}
+
+test "a tab that missed the start of a sitting doesn't begin another over it" {
+  tab = open_page("/")
+  miss(tab, sitting_after(copies([0])))
+  tab.click("Sit the finals")
+  expect standing(tab) == "Paper 1 of 6: Imp, 5 of 5 marks so far"
+}
+
+test "abandoning spares a sitting that another tab began during the question" {
+  tab = open_finals()
+  tab.click("Abandon the finals")
+  miss(tab, Sitting(2, true))
+  tab.click("Abandon them")
+  expect tab.is_visible("Bifrons the Punctual") and tab.is_visible("Abandon the finals")
+}
+
+test "a look or a hand-in that can't be saved is refused, and isn't used up" {
+  set_time_limit(2m)
+  tab = open_finals()
+  tab.set_storage_full(true)
+  tab.click("Show the diagram")
+  expect not has_chalk(tab, 880, 480) and tab.has_text(role(:alert), "won’t save")
+  tab.set_storage_full(false)
+  take_a_look(tab)
+  expect not tab.is_visible(role(:alert))
+
+  tab.set_storage_full(true)
+  draw(tab, [rough_ring, rough_bar])
+  tab.click("Summon")
+  expect readings(tab).size == 2 and portraits(tab) == []
+  expect tab.has_text(role(:alert), "won’t save")
+  tab.click("Duke")
+  tab.click("Keep drawing")
+  tab.set_storage_full(false)
+  summon(tab)
+  tab.reload()
+  expect standing(tab) == "Paper 1 of 6: Imp, 3 of 5 marks so far"
+}
+
+test "a sitting that can't be read is dropped, and the yearbook is kept" {
+  set_time_limit(2m)
+  tab = open_page("/")
+  tab.store(
+    :local,
+    "yearbook",
+    `{"portraits":[{"candidate":1,"paper":"imp","grade":"pass","features":["tail"]}],"passes":["imp"]}`,
+  )
+  tab.store(
+    :local,
+    "sitting",
+    each(
+      "\{\"candidate\": 1, ",
+      `{"candidate":1,"is_official":true,"scripts":[],"progress":"marked"}`,
+    ),
+  )
+  tab.visit("/?sitting=latest")
+  expect tab.is_visible("Paper 2: Gremlin")
+  tab.click("Sit the finals")
+  tab.reload()
+  expect standing(tab) == "Paper 1 of 6: Imp, No marks yet"
+  expect portraits(tab) == ["Agatha Gloomwick Imp · Pass"]
+}
+
+test "a saved stroke that's only a dot doesn't break the page" {
+  dot: Stroke = [Spot { x: 5, y: 5 }]
+  tab = open_finals(sitting: sitting_after([[dot]]))
+  wait(1s)
+  expect standing(tab) == "Paper 1 of 6: Imp, 0 of 5 marks so far"
+}
