@@ -25,7 +25,7 @@ var yearbook_before = Yearbook {}
 pub var paper =
   Paper.from_name(router.query("paper") else "") else @saved.value.first_paper_to_pass()
 
-pub var candidate = linked_candidate() else any_candidate()
+pub var candidate = linked_candidate("candidate") else any_candidate()
 pub var room = Room.practice
 pub var phase = Phase.waiting
 pub var time_left = 0s
@@ -43,6 +43,9 @@ pub live original = Drawing(invent(@paper, @candidate))
 pub live spotlit_mistake = @notes.first_where(note => note.number == @spotlight)?.mistake
 pub live grade = if @is_all_told { @verdict.map(told => told.marking.grade()) } else { none }
 pub live study_time = 1s * @paper.study_seconds
+
+// Whether the desk has a diagram that an open sitting has yet to mark, outside that sitting.
+pub live is_secret = @room != :finals and registry.keeps_secret(@candidate, @paper)
 
 // Only the finals keep a drawing, so in practice any stroke is unsaved.
 pub live has_unsaved_work = @phase == :drawing
@@ -72,13 +75,19 @@ tested claim if @verdict is some(told) {
 // A verdict lasts only while its demon is there, and nobody can be drawing then.
 tested claim (@verdict is not none) == (@phase == :summoned)
 tested claim @phase == :drawing or (chalking.gesture is none and chalking.redoing is none)
+tested claim not @is_secret
 
-fn linked_candidate() -> Candidate? { Candidate.of(try (try router.query("candidate")).to_int()) }
+pub fn linked_candidate(parameter: Str) -> Candidate? {
+  Candidate.of(try (try router.query(parameter)).to_int())
+}
+
 pub fn any_candidate() -> Candidate { Random.below(candidate_count) }
 
 // In the finals, a look or a hand-in has to be on record before anything comes of it.
 fn is_allowed(step: Step) -> Bool {
-  @room != :finals or registry.advance(@candidate, @paper, step)
+  if @room == :finals { return registry.advance(@candidate, @paper, step) }
+  registry.catch_up()
+  not @is_secret
 }
 
 pub fn show_diagram() {
@@ -142,7 +151,10 @@ task break_the_news {
 
 pub fn shine_on(number: Int?) { @spotlight = number }
 
-pub fn toggle_original() { @shows_original = not @shows_original }
+pub fn toggle_original() {
+  registry.catch_up()
+  @shows_original = not @shows_original
+}
 
 pub fn try_again() {
   clear_desk()

@@ -5,10 +5,35 @@ import widgets/toasts
 import ./chalking
 import ./exam
 import ./registry
+import ./rules/manners { name_of }
+import ./rules/paper { Candidate }
 import ./rules/sitting { Sitting }
 
 task follow_the_address {
-  if router.query("sitting") is not none { return_to_sitting() }
+  if exam.linked_candidate("finals") is some(candidate) {
+    await take_up_challenge(candidate)
+  } else if router.query("sitting") is not none {
+    return_to_sitting()
+  }
+}
+
+// However this ends, it leaves another address, so that a reload doesn't start the sitting again.
+fn take_up_challenge(candidate: Candidate) {
+  while registry.open_sitting?.candidate is some(other) and other != candidate {
+    is_agreed = await dialog.confirm(
+      "Abandon {name_of(other)}’s finals?",
+      detail: "This link is to {name_of(candidate)}’s, and only one sitting can be open.",
+      accept: "Abandon them",
+      decline: "Keep them",
+      is_destructive: true,
+    )
+
+    if not is_agreed { return exam.call_next_candidate(exam.paper) }
+    registry.abandon(other)
+  }
+
+  registry.begin(candidate, false)
+  if registry.open_sitting is none { exam.call_next_candidate(exam.paper) } else { return_to_sitting() }
 }
 
 pub action sit() {
@@ -87,6 +112,17 @@ task save_the_strokes {
   restart on chalking.strokes
 
   _ = registry.advance(exam.candidate, exam.paper, :chalk(chalking.strokes))
+}
+
+// A link can lead to a secret diagram, and so can a sitting that begins in another tab.
+task keep_the_diagrams_secret {
+  run while exam.is_secret
+
+  while exam.is_secret { exam.call_next_candidate(exam.paper) }
+  toasts.show(
+    "That diagram is still to be marked in your finals, so here’s another candidate to practice on.",
+    duration: 15s,
+  )
 }
 
 // Back can bring a page out of the browser's cache just as it was left, diagram and all.

@@ -15,6 +15,13 @@ fn still_open(kept: Sitting?) -> Sitting? {
   if kept is some(found) and not found.is_over() { found } else { none }
 }
 
+pub fn keeps_secret(candidate: Candidate, paper: Paper) -> Bool {
+  @sitting is some(kept) and kept.keeps_secret(candidate, paper)
+}
+
+// A tab that has been asleep may have missed what the others saved.
+pub fn catch_up() { @saved_sitting.read_again() }
+
 // Does nothing if a sitting is open.
 pub fn begin(candidate: Candidate, is_official: Bool) {
   _ = change_sitting(kept => {

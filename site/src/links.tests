@@ -1,0 +1,108 @@
+// Links to the finals, and links to practice that would give them away.
+import json
+import test_tabs { BrowserTab, css }
+import ./player {
+  draw, has_chalk, open_exam, open_page, portraits, rough_bar, standing, summon, take_a_look,
+}
+import ./rules/sitting { Sitting, sitting_after }
+import ./rules/transcript { copies }
+
+with test_tabs
+
+const at_gremlin = "Paper 2 of 6: Gremlin, 5 of 5 marks so far"
+
+fn open_after_imp(address: Str) -> BrowserTab {
+  var sitting = sitting_after(copies([0]))
+  expect sitting.advance(1, :imp, :go_on)
+  open_page(address, sitting: sitting)
+}
+
+fn speaker(tab: BrowserTab) -> Text { tab.texts(css(".speech strong")).join("") }
+
+fn says_why(tab: BrowserTab) -> Bool {
+  tab.texts(css(".toast")).any(text => text.contains("still to be marked in your finals"))
+}
+
+test "a link begins an unofficial sitting, and following it again gives no second look" {
+  tab = open_page("/?finals=1")
+  expect tab.is_visible("Unofficial finals") and speaker(tab) == "Agatha Gloomwick"
+  expect tab.address() == "/?sitting=latest"
+  tab.click("Show the diagram")
+  expect has_chalk(tab, 880, 480)
+  tab.visit("/?finals=1")
+  expect not has_chalk(tab, 880, 480) and tab.is_visible("Summon")
+}
+
+test "a link to the open sitting resumes it, and leaves it official" {
+  tab = open_after_imp("/?finals=1")
+  expect standing(tab) == at_gremlin and tab.is_visible("Finals")
+}
+
+test "a link to another sitting asks first" {
+  tab = open_after_imp("/?finals=2")
+  expect tab.has_text(css("dialog"), "Abandon Agatha Gloomwick’s finals?")
+  tab.click("Keep them")
+  tab.reload()
+  tab.click("Resume the finals")
+  expect standing(tab) == at_gremlin
+  tab.visit("/?finals=2")
+  tab.click("Abandon them")
+  expect standing(tab) == "Paper 1 of 6: Imp, No marks yet" and tab.is_visible("Unofficial finals")
+  expect speaker(tab) == "Bifrons the Punctual"
+}
+
+test "a link to no candidate opens practice, and keeps the sitting" {
+  set_time_limit(2m)
+  tab = open_after_imp("/?finals={each("100000", "x", "-1", "")}")
+  expect tab.is_visible("Paper 1: Imp") and standing(tab) == ""
+  tab.click("Resume the finals")
+  expect standing(tab) == at_gremlin
+}
+
+test "a link to an unmarked diagram opens another candidate, and says why" {
+  set_time_limit(2m)
+  (paper, heading) = each(("gremlin", "Paper 2: Gremlin"), ("archdemon", "Paper 6: Archdemon"))
+  tab = open_after_imp("/?paper={paper}&candidate=1")
+  expect tab.is_visible(heading) and speaker(tab) != "Agatha Gloomwick" and says_why(tab)
+  expect not tab.address().ends_with("candidate=1")
+}
+
+test "so does a link to another candidate who has the same diagram" {
+  tab = open_page("/?paper=imp&candidate=1245", sitting: Sitting(811, true))
+  expect says_why(tab) and not tab.address().ends_with("candidate=1245")
+}
+
+test "a marked diagram can be practiced, which leaves the sitting alone" {
+  tab = open_after_imp("/?paper=imp&candidate=1")
+  expect speaker(tab) == "Agatha Gloomwick" and not says_why(tab)
+  take_a_look(tab)
+  draw(tab, [rough_bar])
+  summon(tab)
+  tab.click("Resume the finals")
+  expect standing(tab) == at_gremlin and portraits(tab) == ["Agatha Gloomwick Imp · Resit"]
+}
+
+test "a diagram that's on show in practice is put away when its sitting begins in another tab" {
+  set_time_limit(2m)
+  practice = open_exam()
+  practice.click("Show the diagram")
+  expect has_chalk(practice, 880, 480)
+  _ = open_page("/?finals=1")
+  expect not has_chalk(practice, 880, 480) and says_why(practice)
+}
+
+test "a practice tab that missed the start of the sitting doesn't show its diagram either" {
+  set_time_limit(3m)
+  button = each("Show the diagram", "Summon", "Original", "Try again")
+  tab = open_exam()
+  if button != "Show the diagram" {
+    take_a_look(tab)
+    draw(tab, [rough_bar])
+    if button != "Summon" { summon(tab) }
+  }
+
+  tab.store(:local, "sitting", json.encode(Sitting(1, false)), is_heard: false)
+  tab.click(button)
+  expect tab.is_visible("Show the diagram") and says_why(tab)
+  expect speaker(tab) != "Agatha Gloomwick"
+}
