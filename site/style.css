@@ -55,6 +55,18 @@ h1 {
   gap: 16px;
 }
 
+/* It's as wide as the desk, so that the header stays where it is. */
+.graduation {
+  display: grid;
+  grid-template:
+    "chamber sheet" minmax(var(--slate), 1fr)
+    "speech sheet" minmax(106px, auto)
+    / calc(var(--slate) * 5 / 6) calc(var(--slate) * 5 / 6 + var(--sheet) + 16px);
+  gap: 16px;
+}
+
+.graduation #stage { contain: size }
+
 #stage {
   grid-area: chamber;
   width: 100%;
@@ -140,6 +152,8 @@ h1 {
       "sheet sheet"
       / minmax(0, 2fr) min(58%, 100dvh - 24px);
   }
+
+  .graduation { grid-template: "chamber sheet" 1fr "speech sheet" auto / minmax(0, 2fr) minmax(0, 3fr) }
 }
 
 /* On a phone the chamber is small until there's a demon in it. */
@@ -163,5 +177,6 @@ h1 {
     grid-template: "chamber" 110vw "speech" "sheet" "slate" "controls" / minmax(0, 1fr);
   }
 
+  .graduation { grid-template: "chamber" 110vw "speech" "sheet" / minmax(0, 1fr); gap: 10px }
   .controls button { padding-inline: 11px; font-size: 1rem }
 }

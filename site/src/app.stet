@@ -10,6 +10,7 @@ import ./views/briefing { Briefing }
 import ./views/controls { Controls }
 import ./views/finals_bar { FinalsBar }
 import ./views/gallery { Gallery }
+import ./views/graduation { Graduation }
 import ./views/papers { Papers }
 import ./views/readings { Readings }
 import ./views/report { Report }
@@ -38,7 +39,7 @@ fn hear_key(event: KeyEvent) {
 view Page() {
   // On a small screen, the button that starts a phase may be far below what there is to see.
   task follow_the_action {
-    restart on exam.phase
+    restart on exam.phase, exam.room
 
     await next_draw()
     Window.scroll_into_view(if exam.phase is :studying | :drawing { "slate" } else { "stage" })
@@ -47,24 +48,32 @@ view Page() {
   <div class="hall dark" on.keydown={hear_key(event)}>
     <header><h1>"Summoning Circle Exam"</h1><Papers/><SoundSwitch/></header>
     <FinalsBar/>
-    <main class="desk" data-phase={exam.phase.name}>
-      <Stage/>
-      <Speech/>
-      <Slate/>
-      <Controls/>
-      <section class="exam-sheet light">
-        match exam.phase {
-          :waiting | :studying => <Briefing/>
-          :drawing => <Readings/>
-          :summoned => if exam.verdict is some(verdict) { <Report verdict={verdict}/> }
-        }
-      </section>
-    </main>
+    if exam.room is :graduation(transcript) {
+      <Graduation transcript={transcript}/>
+    } else {
+      <Desk/>
+    }
     <Gallery/>
     <dialog.ConfirmDialog/>
     <toasts.ToastList/>
     <tooltips.Tooltips/>
   </div>
+}
+
+view Desk() {
+  <main class="desk" data-phase={exam.phase.name}>
+    <Stage/>
+    <Speech/>
+    <Slate/>
+    <Controls/>
+    <section class="exam-sheet light">
+      match exam.phase {
+        :waiting | :studying => <Briefing/>
+        :drawing => <Readings/>
+        :summoned => if exam.verdict is some(verdict) { <Report verdict={verdict}/> }
+      }
+    </section>
+  </main>
 }
 
 view SoundSwitch() {

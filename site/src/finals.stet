@@ -8,12 +8,16 @@ import ./registry
 import ./rules/manners { name_of }
 import ./rules/paper { Candidate }
 import ./rules/sitting { Sitting }
+import ./rules/transcript { Results, Transcript }
+import ./sound
 
 task follow_the_address {
   if exam.linked_candidate("finals") is some(candidate) {
     await take_up_challenge(candidate)
   } else if router.query("sitting") is not none {
     return_to_sitting()
+  } else if router.query("transcript") is not none {
+    show_transcript(registry.latest_transcript else return)
   }
 }
 
@@ -33,7 +37,11 @@ fn take_up_challenge(candidate: Candidate) {
   }
 
   registry.begin(candidate, false)
-  if registry.open_sitting is none { exam.call_next_candidate(exam.paper) } else { return_to_sitting() }
+  if registry.open_sitting is none {
+    exam.call_next_candidate(exam.paper)
+  } else {
+    return_to_sitting()
+  }
 }
 
 pub action sit() {
@@ -66,6 +74,23 @@ pub action abandon() {
 }
 
 pub fn go_on() { _ = registry.advance(exam.candidate, exam.paper, :go_on) }
+
+pub fn graduate() {
+  transcript = registry.sitting?.transcript() else return
+  show_transcript(transcript)
+  sound.fanfare(Results(transcript).degree.class.mood)
+}
+
+pub action open_latest_transcript() {
+  skip if running
+
+  if await exam.agrees_to_leave() { show_transcript(registry.latest_transcript else return) }
+}
+
+pub fn show_transcript(transcript: Transcript) {
+  exam.enter(:graduation(transcript), transcript.candidate, exam.paper)
+  router.replace("?transcript=latest")
+}
 
 fn return_to_sitting() {
   lay_out(registry.sitting else return)

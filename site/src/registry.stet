@@ -2,14 +2,18 @@
 import storage
 import ./rules/paper { Candidate, Paper }
 import ./rules/sitting { Sitting, Step }
+import ./rules/transcript { Transcript }
 
+// Each has its own slot, so that one which can't be read takes nothing else with it.
 live saved_sitting = storage.slot<Sitting?>("sitting", none, shows_notice: false)
+live saved_transcript = storage.slot<Transcript?>("transcript", none)
 
 pub var cannot_save = false
 
 // A sitting stays here once it's over, so that other tabs can catch up with its last paper.
 pub live sitting = @saved_sitting.value
 pub live open_sitting = still_open(@sitting)
+pub live latest_transcript = @saved_transcript.value
 
 fn still_open(kept: Sitting?) -> Sitting? {
   if kept is some(found) and not found.is_over() { found } else { none }
@@ -40,7 +44,10 @@ pub fn abandon(candidate: Candidate) {
 }
 
 pub fn advance(candidate: Candidate, paper: Paper, step: Step) -> Bool {
-  change_sitting(kept => edit kept is some(found) and found.advance(candidate, paper, step))
+  is_taken =
+    change_sitting(kept => edit kept is some(found) and found.advance(candidate, paper, step))
+  if is_taken and @sitting?.transcript() is some(transcript) { @saved_transcript.set(transcript) }
+  is_taken
 }
 
 // A change that can't be saved is taken back, or a reload would give a second chance.

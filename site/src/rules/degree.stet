@@ -2,11 +2,12 @@
 import json { Json }
 import ./marking { Grade }
 
-pub table Class | title: Str  | percent: Int | most_resits: Int {
-  no_degree     | "No degree" | 0            | 6
-  third         | "Third"     | 60           | 2
-  second        | "Second"    | 75           | 1
-  first         | "First"     | 90           | 0
+// At graduation, a demon looks and sounds as it would after the grade that `mood` gives.
+pub table Class | title: Str  | percent: Int | most_resits: Int | mood: Grade {
+  no_degree     | "No degree" | 0            | 6                | :resit
+  third         | "Third"     | 60           | 2                | :pass
+  second        | "Second"    | 75           | 1                | :pass
+  first         | "First"     | 90           | 0                | :distinction
 }
 
 pub fn Class.next_up(self) -> Class? { Class.all.get(Int(self) + 1) }

@@ -1,4 +1,5 @@
 // The candidates' names, and the polite things that they say.
+import ./degree { Class }
 import ./marking { Grade }
 import ./paper { Candidate, Paper }
 
@@ -63,6 +64,13 @@ pub fn finals_regret(paper: Paper) -> Text {
   } else {
     "No, no, it barely hurts. Let us be brave, and say no more about it."
   }
+}
+
+pub table graduation_speech(class: Class) -> Str {
+  :first     => "A First! Chancellor, fellows, things in the rafters: I owe it all to my summoner, whose chalk never faltered. I shall think of you fondly at every haunting."
+  :second    => "A Second, and a thoroughly respectable one. I thank my summoner, who had nearly all of me in the right place nearly all of the time. Mother is having it framed."
+  :third     => "A Third is a degree, and the hat is just the same. My thanks to my summoner, for an education that has broadened me, chiefly at the sides."
+  :no_degree => "No hat for me today, but please don’t reproach yourself. I’ve been some remarkable shapes, and few graduates can say that. Thank you for having me."
 }
 
 fn pick(choices: [Text], candidate: Candidate) -> Text { choices[candidate % choices.size] }

@@ -1,4 +1,5 @@
 // Puts what the examiner sees into words.
+import ./degree { Degree }
 import ./drawing { Drawing }
 import ./relation { Relation, converse }
 import ./shape { Kind, recognize }
@@ -112,6 +113,19 @@ table wish(relation: Relation) -> Str {
   :touches_inside   => "touch it from inside"
   :encloses         => "enclose it without touching"
   :touches_enclosed => "enclose and touch it"
+}
+
+// What the next class up required, beside what the candidate had.
+pub fn shortfall(degree: Degree, resits: Int) -> Text {
+  higher = degree.class.next_up() else return "There’s no higher class."
+  share =
+    "{higher.percent}%, which is {higher.marks_needed(degree.out_of)} of {degree.out_of} marks"
+  "A {higher.title} needs {share}, and allows {resits_in_words(higher.most_resits)}. "
+    + "You had {degree.marks.with_noun("mark", "marks")} and {resits_in_words(resits)}."
+}
+
+fn resits_in_words(count: Int) -> Text {
+  if count == 0 { "no Resit" } else { count.with_noun("Resit", "Resits") }
 }
 
 pub fn capitalized(words: Str) -> Text { words.first_bytes(1).upper_ascii() + words[1..] }

@@ -41,7 +41,10 @@ view ResultControls() {
     :practice => <PracticeControls/>
     :finals => if exam.paper.next() is some(paper) {
       <button class="primary" on.click={finals.go_on()}>"On to {paper.title}"</button>
+    } else {
+      <button class="primary" on.click={finals.graduate()}>"On to graduation"</button>
     }
+    :graduation(_) => {}
   }
 }
 
@@ -50,12 +53,16 @@ view PracticeControls() {
   <button class="primary" on.click={exam.call_next_candidate(exam.next_paper else exam.paper)}>
     if exam.next_paper is some(paper) { "On to {paper.title}" } else { "Next candidate" }
   </button>
-  <button class="link" on.click={await copy_link()}>"Challenge a friend to this diagram"</button>
+  <button
+    class="link"
+    on.click={await copy_link("?paper={exam.paper.name}&candidate={exam.candidate}")}
+  >
+    "Challenge a friend to this diagram"
+  </button>
 }
 
-fn copy_link() {
-  page_address = window.location.origin + window.location.pathname
-  link = "{page_address}?paper={exam.paper.name}&candidate={exam.candidate}"
+pub fn copy_link(query: Str) {
+  link = window.location.origin + window.location.pathname + query
   if await Clipboard.write(link) {
     toasts.show("A link to this exam has been copied.", kind: :success)
   } else {

@@ -6,7 +6,7 @@
   contain: inline-size;
   min-height: 46px;
   margin: -8px 0 12px;
-  padding: 4px 12px;
+  padding: 4px 0;
   border-block: 1px solid #f0c27433;
   color: #c9bdd8;
 }
@@ -14,7 +14,7 @@
 strong { color: var(--gold); font-size: 1.15rem; font-variant: small-caps; letter-spacing: 0.04em }
 p { flex-basis: 100%; margin: 0; color: #ff9d92 }
 .place { color: white }
-.sit { border-color: var(--gold); background: none; color: var(--gold) }
+.sit { border: 1px solid var(--gold); background: none; color: var(--gold) }
 .sit:hover { background: #453160 }
 .link { min-height: 36px }
 .abandon { margin-left: auto; color: #c9bdd8 }
@@ -27,7 +27,7 @@ i[data-grade="distinction"] { background: var(--gold) }
 i[data-grade="resit"] { background: #ff7d6e }
 
 @media (width < 620px) {
-  .finals { gap: 0 12px; justify-content: space-between; margin-top: -4px; padding-inline: 4px; font-size: 0.9rem }
+  .finals { gap: 0 12px; justify-content: space-between; margin-top: -4px; font-size: 0.9rem }
   .pips { display: none }
   .link { font-size: inherit }
   .abandon { margin-left: 0 }

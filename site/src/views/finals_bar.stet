@@ -13,7 +13,9 @@ pub view FinalsBar() {
       <button class="link abandon" on.click={finals.abandon()}>"Abandon the finals"</button>
     }
     if registry.cannot_save {
-      <p role="alert">"This browser won’t save the finals, so they have to wait. It may be full."</p>
+      <p role="alert">
+        "This browser won’t save the finals, so they have to wait. It may be full."
+      </p>
     }
   </section>
 }
@@ -27,6 +29,9 @@ view Invitation() {
     <button class="sit" on.click={finals.resume()}>
       <Icon name={icons.graduation_cap}/>"Resume the finals"
     </button>
+  }
+  if registry.latest_transcript is not none and exam.room == :practice {
+    <button class="link" on.click={finals.open_latest_transcript()}>"Latest transcript"</button>
   }
 }
 

@@ -14,19 +14,24 @@ pub view Gallery() {
     <ul>
       for i, portrait in exam.yearbook.portraits key (i, portrait) {
         <li>
-          <canvas
-            width="400"
-            height="400"
-            role="img"
-            aria-label="A demon with {portrait.features.size.with_noun("deformity", "deformities")}"
-            on.mount={paint(element, portrait)}
-          ></canvas>
+          <Likeness portrait={portrait}/>
           <strong>{name_of(portrait.candidate)}</strong>
           <small>"{portrait.paper.title} · {portrait.grade.title}"</small>
         </li>
       }
     </ul>
   </section>
+}
+
+// It's painted once, so it needs a new key for a new portrait.
+pub view Likeness(portrait: Portrait, pixels: Int = 400) {
+  <canvas
+    width={pixels}
+    height={pixels}
+    role="img"
+    aria-label="A demon with {portrait.features.size.with_noun("deformity", "deformities")}"
+    on.mount={paint(element, portrait)}
+  ></canvas>
 }
 
 fn paint(canvas: HTMLCanvasElement, portrait: Portrait) {

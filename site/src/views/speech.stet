@@ -16,9 +16,11 @@ live words: Text = match exam.phase {
   }
 }
 
-pub view Speech() {
+pub view Speech() { <Bubble words={@words}/> }
+
+pub view Bubble(words: Str) {
   <div class="speech" aria-live="polite">
     <strong>{name_of(exam.candidate)}</strong>
-    <q>{@words}</q>
+    <q>{words}</q>
   </div>
 }

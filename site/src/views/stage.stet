@@ -36,7 +36,16 @@ fn Ages.advance(edit self, seconds: F64) {
 }
 
 fn animate(canvas: HTMLCanvasElement) {
-  var ages = Ages {}, last_frame = await Window.next_frame()
+  var ages = Ages {}
+  await on_each_frame(canvas, (pen, elapsed, seconds) => {
+    if exam.phase == :summoned { ages.advance(elapsed) } else { ages = Ages {} }
+    paint(pen, ages, seconds)
+  })
+}
+
+// `paint_frame` is given the seconds since the last frame, and the time to sway by.
+pub fn on_each_frame(canvas: HTMLCanvasElement, paint_frame: fn(Pen, F64, F64)) {
+  var last_frame = await Window.next_frame()
   loop {
     now = await Window.next_frame()
 
@@ -44,9 +53,8 @@ fn animate(canvas: HTMLCanvasElement) {
     is_still = Window.matches_media("(prefers-reduced-motion: reduce)")
     elapsed = if is_still { 60.0 } else { (now - last_frame) / 1000.0 }
     last_frame = now
-    if exam.phase == :summoned { ages.advance(elapsed) } else { ages = Ages {} }
     if sharp_pen(canvas) is some(pen) {
-      paint(pen, ages, if is_still { 0.0 } else { now / 1000.0 })
+      paint_frame(pen, elapsed, if is_still { 0.0 } else { now / 1000.0 })
     }
   }
 }
@@ -93,7 +101,7 @@ fn emphasis(number: Int) -> F64 {
 }
 
 // Rises from 0, overshoots, and settles at 1 within a second.
-fn spring(seconds: F64) -> F64 {
+pub fn spring(seconds: F64) -> F64 {
   if seconds <= 0.0 { 0.0 } else { 1.0 - (-7.0 * seconds).exp() * (13.0 * seconds).cos() }
 }
 

@@ -1,0 +1,133 @@
+import json
+import test_tabs { BrowserTab, css, wait }
+import ../paint/chamber { chamber_height, chamber_width }
+import ../player {
+  draw, has_chalk, open_finals, open_page, portraits, rough_hook, summon, take_a_look,
+}
+import ../rules/paper { Paper }
+import ../rules/sitting { sitting_after }
+import ../rules/stroke { Stroke }
+import ../rules/transcript { copies, copy_of }
+
+with test_tabs
+
+pub fn open_transcript(extras: [Int]) -> BrowserTab {
+  tab = open_page("/")
+  saved = Transcript { candidate: 1, is_official: true, scripts: copies(extras) }
+  tab.store(:local, "transcript", json.encode(saved))
+  tab.visit("/?transcript=latest")
+  tab
+}
+
+pub fn rows(tab: BrowserTab) -> List<Text> { tab.texts(css(".transcript tbody tr")) }
+pub fn award(tab: BrowserTab) -> List<Text> { tab.texts(css(".award > *")) }
+
+// Every move of the pointer takes time, so this leaves out three points in four.
+fn thinned(stroke: Stroke) -> Stroke { List.filled_by(11, i => stroke[i * 4]) }
+
+// Looks for the blue of the board, beside its button.
+fn wears_mortarboard(tab: BrowserTab) -> Bool {
+  tab.set_reduced_motion(true)
+  wait(500ms)
+  box = tab.bounding_box(css("#stage"))
+  scale = box.width / chamber_width
+  cropped_from_top = (chamber_height * scale - box.height) * 0.85
+  color = tab.color_at(css("#stage"), 225.0 * scale, 218.0 * scale - cropped_from_top)
+  (color.r, color.g, color.b) == (63, 82, 150)
+}
+
+test "six true copies by link are an unofficial First, which a reload shows again" {
+  set_time_limit(6m)
+  tab = open_page("/?finals=1")
+  for paper in Paper.all {
+    take_a_look(tab)
+    draw(tab, copy_of(paper).map(thinned))
+    summon(tab)
+    tab.click("On to {paper.next()?.title else "graduation"}")
+  }
+
+  for _ in 0..2 {
+    expect rows(tab) == [
+      "Imp 5 of 5 Distinction", "Gremlin 8 of 8 Distinction", "Fiend 10 of 10 Distinction",
+      "Horror 12 of 12 Distinction", "Duke 13 of 13 Distinction", "Archdemon 16 of 16 Distinction",
+    ]
+    expect award(tab) == ["64 of 64 marks", "First"] and tab.is_visible("Unofficial transcript")
+    expect tab.is_visible("There’s no higher class.") and tab.has_text(css(".speech"), "A First!")
+    expect portraits(tab).size == 6 and tab.is_visible("Sit the finals")
+    tab.reload()
+  }
+}
+
+test "the transcript says what the next class up required, and only a degree has a mortarboard" {
+  set_time_limit(3m)
+  (extras, total, class, speech, missed) = each<([Int; 6], Str, Str, Str, Str)>(
+    (
+      [1, 2, 1, 1, 1, 1],
+      "57 of 64 marks",
+      "Second",
+      "A Second",
+      "A First needs 90%, which is 58 of 64 marks, and allows no Resit. You had 57 marks and no Resit.",
+    ),
+    (
+      [9, 0, 0, 0, 0, 0],
+      "59 of 64 marks",
+      "Second",
+      "A Second",
+      "A First needs 90%, which is 58 of 64 marks, and allows no Resit. You had 59 marks and 1 Resit.",
+    ),
+    (
+      [5, 8, 2, 3, 3, 4],
+      "39 of 64 marks",
+      "Third",
+      "A Third",
+      "A Second needs 75%, which is 48 of 64 marks, and allows 1 Resit. You had 39 marks and 2 Resits.",
+    ),
+    (
+      [2, 3, 3, 0, 0, 0],
+      "56 of 64 marks",
+      "No degree",
+      "No hat",
+      "A Third needs 60%, which is 39 of 64 marks, and allows 2 Resits. You had 56 marks and 3 Resits.",
+    ),
+  )
+
+  tab = open_transcript(extras)
+  expect award(tab) == [total, class] and tab.texts(css(".shortfall")) == [missed]
+  expect tab.has_text(css(".speech"), speech) and tab.is_visible("Transcript")
+  expect wears_mortarboard(tab) == (class != "No degree")
+}
+
+test "each row has its own paper's portrait, and it all fits a phone" {
+  tab = open_transcript([9, 0, 1, 0, 0, 2])
+  tab.resize(320, 640)
+  expect rows(tab) == [
+    "Imp 0 of 5 Resit", "Gremlin 8 of 8 Distinction", "Fiend 9 of 10 Pass",
+    "Horror 12 of 12 Distinction", "Duke 13 of 13 Distinction", "Archdemon 14 of 16 Pass",
+  ]
+  expect tab.name_of(css("tr:nth-child(1) canvas")) == "A demon with 9 deformities"
+  expect tab.name_of(css("tr:nth-child(6) canvas")) == "A demon with 2 deformities"
+  expect not tab.overflows_horizontally(css("html, .transcript, .results"))
+  tab.click("Challenge a friend to these finals")
+  expect tab.copied() is some(link) and link.ends_with("/?finals=1")
+}
+
+test "the sixth Summon ends the sitting, even for someone who leaves before graduation" {
+  set_time_limit(2m)
+  var sitting = sitting_after(copies([0, 0, 0, 0, 0]))
+  expect sitting.advance(1, :duke, :go_on) and sitting.advance(1, :archdemon, :look)
+  expect sitting.advance(1, :archdemon, :chalk(copy_of(:archdemon, extras: 4)))
+  tab = open_finals(sitting: sitting)
+  tab.click("Summon")
+  tab.reload()
+  expect tab.is_visible("On to graduation") and not tab.is_visible("Abandon the finals")
+
+  tab.visit("/")
+  take_a_look(tab)
+  draw(tab, [rough_hook])
+  tab.click("Latest transcript")
+  tab.click("Keep drawing")
+  expect has_chalk(tab, 400, 700)
+  tab.click("Latest transcript")
+  tab.click("Abandon it")
+  expect award(tab) == ["60 of 64 marks", "First"] and portraits(tab).size == 1
+}

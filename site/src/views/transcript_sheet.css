@@ -1,0 +1,34 @@
+.transcript { contain: none; gap: 8px; padding: 16px clamp(10px, 3vw, 36px); text-align: center }
+header { padding-bottom: 8px; border-bottom: 3px double var(--rule) }
+
+.results { flex: none; border: none; background: none; font-size: 1.05rem; --row-background: transparent }
+.results :global(:is(th, td)) { padding: 3px 10px; border-color: var(--rule); background: none; color: inherit; vertical-align: middle }
+.results :global(canvas) { width: 52px; margin: 0; border-width: 3px }
+.paper { display: flex; gap: 12px; align-items: center; font-weight: 600 }
+
+[data-grade="resit"], [data-class="no_degree"] { color: var(--red-ink) }
+[data-grade="pass"], [data-class="second"], [data-class="third"] { color: #26683c }
+[data-grade="distinction"], [data-class="first"] { color: #5d3596 }
+
+.award { display: flex; flex-wrap: wrap; gap: 8px 24px; align-items: center; justify-content: center; margin-block: auto; padding-block: 6px }
+.total { font-size: 1.35rem; font-weight: 600 }
+
+.award h2.class {
+  padding: 2px 18px;
+  border: 5px double;
+  border-radius: 8px;
+  font-size: 1.9rem;
+  font-weight: 700;
+  letter-spacing: 0.08em;
+  rotate: -4deg;
+}
+
+.link { align-self: center; min-height: 36px; color: #5d3596 }
+
+@media (width < 720px) {
+  .results { font-size: 0.9rem }
+  .results :global(:is(th, td)) { padding-inline: 3px }
+  .results :global(:is(th, td):last-child) { padding-left: 10px }
+  .results :global(canvas) { width: 46px }
+  .paper { gap: 6px }
+}
