@@ -14,7 +14,9 @@ import ./rules/verdict { Note, Verdict }
 import ./rules/yearbook { Portrait, Yearbook }
 import ./sound
 
-pub type Room = practice | finals | graduation(Transcript)
+// A review is one of a transcript's papers, reopened.
+pub type Room = practice | finals | graduation(Transcript) | review(Transcript)
+
 pub type Phase = waiting | studying | drawing | summoned
 
 const tick = 100ms
@@ -46,7 +48,7 @@ pub live grade = if @is_all_told { @verdict.map(told => told.marking.grade()) } 
 pub live study_time = 1s * @paper.study_seconds
 
 // Whether the desk has a diagram that an open sitting has yet to mark, outside that sitting.
-pub live is_secret = @room == :practice and registry.keeps_secret(@candidate, @paper)
+pub live is_secret = (@room is :practice | :review(_)) and registry.keeps_secret(@candidate, @paper)
 
 // Only the finals keep a drawing, so in practice any stroke is unsaved.
 pub live has_unsaved_work = @phase == :drawing

@@ -6,7 +6,7 @@ import ./chalking
 import ./exam
 import ./registry
 import ./rules/manners { name_of }
-import ./rules/paper { Candidate }
+import ./rules/paper { Candidate, Paper }
 import ./rules/sitting { Sitting }
 import ./rules/transcript { Results, Transcript }
 import ./sound
@@ -92,6 +92,12 @@ pub fn show_transcript(transcript: Transcript) {
   router.replace("?transcript=latest")
 }
 
+pub fn reopen(transcript: Transcript, paper: Paper) {
+  registry.catch_up()
+  exam.enter(:review(transcript), transcript.candidate, paper)
+  exam.restore_result(transcript.scripts[Int(paper)])
+}
+
 fn return_to_sitting() {
   lay_out(registry.sitting else return)
   router.replace("?sitting=latest")
@@ -139,9 +145,18 @@ task save_the_strokes {
   _ = registry.advance(exam.candidate, exam.paper, :chalk(chalking.strokes))
 }
 
-// A link can lead to a secret diagram, and so can a sitting that begins in another tab.
+// A link can lead to a secret diagram, and so can a sitting that begins in another tab, or the
+// transcript of a candidate who is sitting again. This puts it away before it's drawn.
 task keep_the_diagrams_secret {
   run while exam.is_secret
+
+  if exam.room is :review(transcript) {
+    show_transcript(transcript)
+    toasts.show(
+      "That diagram is still to be marked in your open finals, so it can’t be reopened yet."
+    )
+    return
+  }
 
   while exam.is_secret { exam.call_next_candidate(exam.paper) }
   toasts.show(

@@ -44,7 +44,12 @@ view ResultControls() {
     } else {
       <button class="primary" on.click={finals.graduate()}>"On to graduation"</button>
     }
-    :graduation(_) => {}
+    :review(transcript) | :graduation(transcript) => <button
+      class="primary"
+      on.click={finals.show_transcript(transcript)}
+    >
+      "Back to the transcript"
+    </button>
   }
 }
 

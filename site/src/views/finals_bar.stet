@@ -8,7 +8,11 @@ import ../rules/transcript { outcomes_of, paper_count }
 
 pub view FinalsBar() {
   <section class="finals" aria-label="Finals">
-    if exam.room == :finals { <Standing/> } else { <Invitation/> }
+    match exam.room {
+      :practice | :graduation(_) => <Invitation/>
+      :finals => <Standing/>
+      :review(_) => { <strong>"From the transcript"</strong> <Place/> }
+    }
     if registry.open_sitting is not none {
       <button class="link abandon" on.click={finals.abandon()}>"Abandon the finals"</button>
     }
@@ -35,6 +39,10 @@ view Invitation() {
   }
 }
 
+view Place() {
+  <span class="place">"Paper {Int(exam.paper) + 1} of {paper_count}: {exam.paper.title}"</span>
+}
+
 view Standing() {
   live scripts = registry.sitting?.scripts else []
   live scores = outcomes_of(exam.candidate, @scripts).map(outcome => outcome.score)
@@ -45,7 +53,7 @@ view Standing() {
   <strong>
     if registry.sitting?.is_official == false { "Unofficial finals" } else { "Finals" }
   </strong>
-  <span class="place">"Paper {Int(exam.paper) + 1} of {paper_count}: {exam.paper.title}"</span>
+  <Place/>
   <span class="pips" aria-hidden="true">
     for paper in Paper.all {
       <i class.present={paper == exam.paper} data-grade={@told.get(Int(paper))?.grade}></i>

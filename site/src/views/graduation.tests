@@ -131,3 +131,40 @@ test "the sixth Summon ends the sitting, even for someone who leaves before grad
   tab.click("Abandon it")
   expect award(tab) == ["60 of 64 marks", "First"] and portraits(tab).size == 1
 }
+
+test "a row reopens its paper's demon, marked slate, notes and Original" {
+  set_time_limit(2m)
+  tab = open_transcript([9, 0, 1, 0, 0, 0])
+
+  // Anywhere in the row will do.
+  tab.point_at(css(".transcript tbody tr:first-child"), 400, 20)
+  tab.pointer_down()
+  tab.pointer_up()
+  expect tab.texts(css(".result")) == ["Resit 0 of 5 marks 4 needed to pass"]
+  expect tab.texts(css(".note strong")) == List.filled(9, Text("A spare wing"))
+  expect tab.name_of(css("#stage")) == "A demon with {List.filled(9, "a spare wing").join(", ")}"
+  expect tab.texts(css(".controls button")) == ["Original", "Back to the transcript"]
+  expect has_chalk(tab, 860, 45)
+  tab.click("Original")
+  expect has_chalk(tab, 880, 480) and not has_chalk(tab, 860, 45)
+
+  tab.click("Back to the transcript")
+  tab.click("Reopen Fiend")
+  expect tab.is_visible("Paper 3 of 6: Fiend") and tab.count(css(".note")) == 1
+  expect tab.texts(css(".result")) == ["Pass 9 of 10 marks 8 needed to pass"]
+  tab.reload()
+  expect award(tab) == ["58 of 64 marks", "Second"] and portraits(tab) == []
+}
+
+test "an old transcript doesn't give away a diagram to a candidate who is sitting again" {
+  set_time_limit(2m)
+  tab = open_transcript([0, 0, 0, 0, 0, 0])
+  tab.click("Reopen Gremlin")
+  expect tab.is_visible("Original")
+  tab.store(:local, "sitting", json.encode(sitting_after(copies([1]), is_official: false)))
+  expect rows(tab).size == 6 and tab.has_text(css(".toast"), "can’t be reopened yet")
+  tab.click("Reopen Duke")
+  expect rows(tab).size == 6 and not tab.is_visible("Original")
+  tab.click("Reopen Imp")
+  expect tab.texts(css(".result")) == ["Distinction 5 of 5 marks 4 needed to pass"]
+}

@@ -5,6 +5,8 @@ header { padding-bottom: 8px; border-bottom: 3px double var(--rule) }
 .results :global(:is(th, td)) { padding: 3px 10px; border-color: var(--rule); background: none; color: inherit; vertical-align: middle }
 .results :global(canvas) { width: 52px; margin: 0; border-width: 3px }
 .paper { display: flex; gap: 12px; align-items: center; font-weight: 600 }
+u { text-decoration-color: var(--rule); text-underline-offset: 3px }
+.results :global(tbody tr:hover) { background: #fff6 }
 
 [data-grade="resit"], [data-class="no_degree"] { color: var(--red-ink) }
 [data-grade="pass"], [data-class="second"], [data-class="third"] { color: #26683c }

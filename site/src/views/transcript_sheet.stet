@@ -1,6 +1,7 @@
 // Each paper's portrait, marks and grade, and the degree that they add up to.
 import fields
 import extra/data_table
+import ../finals
 import ../rules/degree { count_resits }
 import ../rules/manners { name_of }
 import ../rules/paper { Paper }
@@ -33,15 +34,21 @@ pub view TranscriptSheet(transcript: Transcript, results: Results) {
       <h2>
         if transcript.is_official { "Transcript" } else { "Unofficial transcript" }
       </h2>
-      <p class="aside">"{name_of(transcript.candidate)}, candidate {transcript.candidate}"</p>
+      <p class="aside">
+        "{name_of(transcript.candidate)}, candidate {transcript.candidate}. Choose a paper to reopen it."
+      </p>
     </header>
     <data_table.Table table={@table} label="Results" cards={false} class="results">
       view cell(line, field) {
         outcome = results.outcomes[Int(line.paper)]
         match field {
-          "paper" => <span class="paper">
-            <Likeness portrait={outcome.portrait} pixels={120}/>{line.paper.title}
-          </span>
+          "paper" => <button
+            class="row-link plain paper"
+            aria-label="Reopen {line.paper.title}"
+            on.click={finals.reopen(transcript, line.paper)}
+          >
+            <Likeness portrait={outcome.portrait} pixels={120}/><u>{line.paper.title}</u>
+          </button>
           "marks" => "{line.marks}"
           else => <span data-grade={outcome.score.grade}>{line.grade}</span>
         }
