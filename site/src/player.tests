@@ -59,6 +59,8 @@ pub fn summon(tab: BrowserTab) {
 pub fn portraits(tab: BrowserTab) -> List<Text> { tab.texts(css(".yearbook li")) }
 pub fn readings(tab: BrowserTab) -> List<Text> { tab.texts(css(".readings p")) }
 
+pub fn best_degree(tab: BrowserTab) -> Text? { tab.texts(css(".best")).first() }
+
 // Which paper of the finals this is, and the marks so far.
 pub fn standing(tab: BrowserTab) -> Text {
   tab.texts(css(".finals :is(.place, .so-far)")).join(", ")

@@ -1,12 +1,14 @@
 // What the browser keeps of the finals, which every tab shares.
 import storage
+import ./rules/degree { Degree, keep_the_best }
 import ./rules/paper { Candidate, Paper }
 import ./rules/sitting { Sitting, Step }
-import ./rules/transcript { Transcript }
+import ./rules/transcript { Results, Transcript }
 
 // Each has its own slot, so that one which can't be read takes nothing else with it.
 live saved_sitting = storage.slot<Sitting?>("sitting", none, shows_notice: false)
 live saved_transcript = storage.slot<Transcript?>("transcript", none)
+live saved_best = storage.slot<Degree?>("best-degree", none)
 
 pub var cannot_save = false
 
@@ -14,6 +16,7 @@ pub var cannot_save = false
 pub live sitting = @saved_sitting.value
 pub live open_sitting = still_open(@sitting)
 pub live latest_transcript = @saved_transcript.value
+pub live best_degree = @saved_best.value
 
 fn still_open(kept: Sitting?) -> Sitting? {
   if kept is some(found) and not found.is_over() { found } else { none }
@@ -46,8 +49,14 @@ pub fn abandon(candidate: Candidate) {
 pub fn advance(candidate: Candidate, paper: Paper, step: Step) -> Bool {
   is_taken =
     change_sitting(kept => edit kept is some(found) and found.advance(candidate, paper, step))
-  if is_taken and @sitting?.transcript() is some(transcript) { @saved_transcript.set(transcript) }
+  if is_taken and @sitting?.transcript() is some(transcript) { confer(transcript) }
   is_taken
+}
+
+fn confer(take transcript: Transcript) {
+  degree = Results(transcript).degree
+  @saved_best.change(best => keep_the_best(edit best, degree, transcript.is_official))
+  @saved_transcript.set(transcript)
 }
 
 // A change that can't be saved is taken back, or a reload would give a second chance.

@@ -1,14 +1,16 @@
 import json
 import test_tabs { BrowserTab, css, role, wait }
 import ./player {
-  draw, has_chalk, open_finals, open_page, portraits, readings, rough_bar, rough_hook, rough_ring,
-  standing, summon, take_a_look,
+  best_degree, draw, has_chalk, open_finals, open_page, portraits, readings, rough_bar, rough_hook,
+  rough_ring, standing, summon, take_a_look,
 }
-import ./rules/sitting { sitting_after }
+import ./rules/sitting { nearly_over, sitting_after }
 import ./rules/stroke { Spot, Stroke }
 import ./rules/transcript { copies }
 
 with test_tabs
+
+const second_with_57 = `{"class":"second","marks":57,"out_of":64}`
 
 // Another tab saves this, and the page doesn't hear of it, as if it were frozen.
 fn miss(tab: BrowserTab, saved: Sitting) {
@@ -104,7 +106,7 @@ test "a look or a hand-in that can't be saved is refused, and isn't used up" {
   expect standing(tab) == "Paper 1 of 6: Imp, 3 of 5 marks so far"
 }
 
-test "a sitting that can't be read is dropped, and the yearbook is kept" {
+test "a sitting that can't be read is dropped, and the yearbook and the best degree are kept" {
   set_time_limit(2m)
   tab = open_page("/")
   tab.store(
@@ -120,12 +122,14 @@ test "a sitting that can't be read is dropped, and the yearbook is kept" {
       `{"candidate":1,"is_official":true,"scripts":[],"progress":"marked"}`,
     ),
   )
+  tab.store(:local, "best-degree", second_with_57)
   tab.visit("/?sitting=latest")
-  expect tab.is_visible("Paper 2: Gremlin")
+  expect tab.is_visible("Paper 2: Gremlin") and best_degree(tab) == "Best degree: Second, 57 of 64"
   tab.click("Sit the finals")
   tab.reload()
   expect standing(tab) == "Paper 1 of 6: Imp, No marks yet"
   expect portraits(tab) == ["Agatha Gloomwick Imp · Pass"]
+  expect tab.stored(:local, "best-degree") == second_with_57
 }
 
 test "a saved stroke that's only a dot doesn't break the page" {
@@ -133,4 +137,43 @@ test "a saved stroke that's only a dot doesn't break the page" {
   tab = open_finals(sitting: sitting_after([[dot]]))
   wait(1s)
   expect standing(tab) == "Paper 1 of 6: Imp, 0 of 5 marks so far"
+}
+
+// Candidate 0's papers are worth 66 marks.
+test "only a better official degree replaces the best" {
+  set_time_limit(4m)
+  (extras, candidate, is_official, earned, best) = each<([Int; 6], Candidate, Bool, Str, Str)>(
+    ([1, 1, 1, 1, 2, 2], 0, true, "58 of 66 marks Second", "57 of 64"),
+    ([2, 3, 0, 0, 0, 0], 1, true, "59 of 64 marks Third", "57 of 64"),
+    ([0, 0, 0, 0, 0, 0], 1, false, "64 of 64 marks First", "57 of 64"),
+    ([1, 1, 1, 1, 1, 2], 0, true, "59 of 66 marks Second", "59 of 66"),
+  )
+
+  tab = open_finals(sitting: nearly_over(extras, candidate: candidate, is_official: is_official))
+
+  // It has to be compared with what's saved, even if this tab hasn't heard of that.
+  tab.store(:local, "best-degree", second_with_57, is_heard: false)
+  summon(tab)
+  tab.click("On to graduation")
+  tab.reload()
+  expect tab.texts(css(".award")) == [earned] and best_degree(tab) == "Best degree: Second, {best}"
+}
+
+test "an abandoned sitting leaves the best degree, and has no transcript" {
+  tab = open_finals(sitting: nearly_over([0, 0, 0, 0, 0, 0]))
+  tab.store(:local, "best-degree", second_with_57)
+  tab.click("Abandon the finals")
+  tab.click("Abandon them")
+  expect best_degree(tab) == "Best degree: Second, 57 of 64"
+  expect not tab.is_visible("Latest transcript")
+}
+
+test "a second tab catches up with the sixth Summon, and graduates too" {
+  set_time_limit(2m)
+  first = open_finals(sitting: nearly_over([1, 1, 1, 1, 1, 1]))
+  second = open_page("/?sitting=latest")
+  first.click("Summon")
+  second.click("On to graduation")
+  expect second.texts(css(".award")) == ["58 of 64 marks First"] and portraits(second).size == 1
+  expect best_degree(second) == "Best degree: First, 58 of 64"
 }

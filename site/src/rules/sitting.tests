@@ -16,6 +16,15 @@ pub fn sitting_after(
   sitting
 }
 
+// A sitting that only needs its sixth Summon. Each paper has this many strays.
+pub fn nearly_over(extras: [Int], candidate: Candidate = 1, is_official: Bool = true) -> Sitting {
+  scripts = copies(extras, candidate: candidate)
+  var sitting = sitting_after(scripts[..5], candidate: candidate, is_official: is_official)
+  expect sitting.advance(candidate, :duke, :go_on) and sitting.advance(candidate, :archdemon, :look)
+  expect sitting.advance(candidate, :archdemon, :chalk(scripts[5]))
+  sitting
+}
+
 test "a paper has one look and one hand-in, and then leads to the next" {
   (first_try, second_try) = (copy_of(:imp, extras: 1), copy_of(:imp))
   var sitting = Sitting(1, true)

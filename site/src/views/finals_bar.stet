@@ -34,6 +34,9 @@ view Invitation() {
       <Icon name={icons.graduation_cap}/>"Resume the finals"
     </button>
   }
+  if registry.best_degree is some(best) {
+    <span class="best">"Best degree: {best.class.title}, {best.marks} of {best.out_of}"</span>
+  }
   if registry.latest_transcript is not none and exam.room == :practice {
     <button class="link" on.click={finals.open_latest_transcript()}>"Latest transcript"</button>
   }

@@ -2,10 +2,10 @@ import json
 import test_tabs { BrowserTab, css, wait }
 import ../paint/chamber { chamber_height, chamber_width }
 import ../player {
-  draw, has_chalk, open_finals, open_page, portraits, rough_hook, summon, take_a_look,
+  best_degree, draw, has_chalk, open_finals, open_page, portraits, rough_hook, summon, take_a_look,
 }
 import ../rules/paper { Paper }
-import ../rules/sitting { sitting_after }
+import ../rules/sitting { nearly_over, sitting_after }
 import ../rules/stroke { Stroke }
 import ../rules/transcript { copies, copy_of }
 
@@ -54,6 +54,7 @@ test "six true copies by link are an unofficial First, which a reload shows agai
     expect award(tab) == ["64 of 64 marks", "First"] and tab.is_visible("Unofficial transcript")
     expect tab.is_visible("There’s no higher class.") and tab.has_text(css(".speech"), "A First!")
     expect portraits(tab).size == 6 and tab.is_visible("Sit the finals")
+    expect best_degree(tab) is none
     tab.reload()
   }
 }
@@ -113,10 +114,7 @@ test "each row has its own paper's portrait, and it all fits a phone" {
 
 test "the sixth Summon ends the sitting, even for someone who leaves before graduation" {
   set_time_limit(2m)
-  var sitting = sitting_after(copies([0, 0, 0, 0, 0]))
-  expect sitting.advance(1, :duke, :go_on) and sitting.advance(1, :archdemon, :look)
-  expect sitting.advance(1, :archdemon, :chalk(copy_of(:archdemon, extras: 4)))
-  tab = open_finals(sitting: sitting)
+  tab = open_finals(sitting: nearly_over([0, 0, 0, 0, 0, 4]))
   tab.click("Summon")
   tab.reload()
   expect tab.is_visible("On to graduation") and not tab.is_visible("Abandon the finals")
@@ -130,6 +128,7 @@ test "the sixth Summon ends the sitting, even for someone who leaves before grad
   tab.click("Latest transcript")
   tab.click("Abandon it")
   expect award(tab) == ["60 of 64 marks", "First"] and portraits(tab).size == 1
+  expect best_degree(tab) == "Best degree: First, 60 of 64"
 }
 
 test "a row reopens its paper's demon, marked slate, notes and Original" {
