@@ -5,6 +5,7 @@ import widgets/toasts
 import widgets/tooltips
 import ./chalking
 import ./exam
+import ./registry
 import ./sound
 import ./views/briefing { Briefing }
 import ./views/controls { Controls }
@@ -17,6 +18,9 @@ import ./views/report { Report }
 import ./views/slate { Slate }
 import ./views/speech { Speech }
 import ./views/stage { Stage }
+
+// However the page is used, a sitting is only abandoned after a yes.
+claim before registry.abandon(_) { dialog.confirm returned true }
 
 type Shortcut = undo | cancel
 

@@ -11,6 +11,11 @@ import ./rules/sitting { Sitting }
 import ./rules/transcript { Results, Transcript }
 import ./sound
 
+// In the finals, the desk has just what's saved, unless the browser has refused a stroke.
+tested claim exam.room != :finals
+  or registry.cannot_save
+  or (registry.sitting is some(sitting) and is_laid_out(sitting))
+
 task follow_the_address {
   if exam.linked_candidate("finals") is some(candidate) {
     await take_up_challenge(candidate)
@@ -161,7 +166,7 @@ task keep_the_diagrams_secret {
   while exam.is_secret { exam.call_next_candidate(exam.paper) }
   toasts.show(
     "That diagram is still to be marked in your finals, so here’s another candidate to practice on.",
-    duration: 15s,
+    duration: 10s,
   )
 }
 

@@ -4,7 +4,7 @@ import ./player {
   start_drawing, summon, take_a_look,
 }
 import ./rules/hands { bar }
-import ./rules/sitting { sitting_after }
+import ./rules/sitting { nearly_over, sitting_after }
 import ./rules/transcript { copies }
 
 with test_tabs
@@ -117,4 +117,17 @@ test "abandoning asks first, and leaves the yearbook alone" {
 test "the marks so far add up every paper that has been marked" {
   tab = open_finals(sitting: sitting_after(copies([1, 0, 3])))
   expect standing(tab) == "Paper 3 of 6: Fiend, 19 of 23 marks so far"
+}
+
+test "on a phone the finals fit, and the next paper's place is in view" {
+  tab = open_finals(sitting: sitting_after(copies([1, 0, 3]), is_official: false))
+  tab.resize(360, 640)
+  tab.click("On to Horror")
+  wait(1s)
+  expect not tab.overflows_horizontally(css("html")) and tab.bounding_box(css(".place")).y >= 0.0
+}
+
+test "random clicks and keys never break the finals" {
+  set_time_limit(4m)
+  open_finals(sitting: each(Sitting(1, true), nearly_over([0, 2, 0, 1, 0, 3]))).run_random_steps(40)
 }

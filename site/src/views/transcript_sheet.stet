@@ -34,9 +34,8 @@ pub view TranscriptSheet(transcript: Transcript, results: Results) {
       <h2>
         if transcript.is_official { "Transcript" } else { "Unofficial transcript" }
       </h2>
-      <p class="aside">
-        "{name_of(transcript.candidate)}, candidate {transcript.candidate}. Choose a paper to reopen it."
-      </p>
+      <p class="aside">"{name_of(transcript.candidate)}, candidate {transcript.candidate}"</p>
+      <p class="aside"><small>"Choose a paper to reopen it."</small></p>
     </header>
     <data_table.Table table={@table} label="Results" cards={false} class="results">
       view cell(line, field) {
