@@ -107,6 +107,12 @@ pub fn Sitting.transcript(self) -> Transcript? {
   Transcript { candidate: @candidate, is_official: @is_official, scripts: @scripts }
 }
 
+// Saving loses nothing, so a drawing that comes back is marked just as it was.
+pub proof fn reads_back(sitting: Sitting, transcript: Transcript) {
+  claim json.try_decode<Sitting>(json.encode(sitting)) == sitting
+  claim json.try_decode<Transcript>(json.encode(transcript)) == transcript
+}
+
 spec fn Sitting.has_marked(self, paper: Paper) -> Bool { Int(paper) < @scripts.size }
 
 spec fn Sitting.has_shown(self, paper: Paper) -> Bool {
