@@ -14,10 +14,11 @@ It's a web page written in Stet. Stet's pages are experimental, and this one has
 1. Press **Show the diagram**, and study it until the time runs out.
 2. Draw each shape in one stroke, with a mouse, a finger or a pen. Each is colored and named as it's recognized, and a dot marks a touch. **Redo** replaces a stroke with your next one. Ctrl+Z undoes, and Escape gives up a stroke or a redo. A pen or a mouse takes the chalk from a finger, which may be a resting palm.
 3. Press **Summon**. Point at a note to pick out its shapes and its deformity, or press **Original** to compare.
+4. If there's a mistake, **Amend** takes you back to drawing, with exactly the strokes that you handed in and no new look at the diagram. Undo goes back that far and no further. Summon then marks it as if you'd drawn it in one go, with no penalty, as often as you like.
 
 There are six papers, of three to eight shapes. The browser keeps your best grade for each, and a yearbook of your last 18 demons. **Challenge a friend** copies a link to the same diagram.
 
-- That's practice, where a second try counts like a first, even after you've studied the original.
+- That's practice, where a second try or an amended drawing counts like a first, even after you've studied the original. Each gets its own portrait, and can raise the paper's best grade.
 - A practice drawing isn't kept across a reload. The browser asks before it's lost, though a phone may not.
 - Everything can be done by keyboard except drawing, which needs a pointer.
 - From the ninth deformity on the flanks, or the tenth on the head, they grow behind the others, and a number may lie on a neighbor.
@@ -27,6 +28,7 @@ There are six papers, of three to eight shapes. The browser keeps your best grad
 **Sit the finals** takes a random candidate through all six papers in order, with the same diagrams, study times and marking as in practice. You get one look at each diagram, and one hand-in. Each paper enters the yearbook once.
 
 - **Leaving.** The browser keeps one open sitting. Choosing a practice paper pauses it. Resuming or reloading brings back the same paper, with its strokes or its marked result, but not Undo's history. A look is spent once it begins, so whoever leaves while studying returns to a blank slate. Hiding the tab only stops the clock, as in practice.
+- **Amending.** A sitting has no Amend, since that would be a second hand-in. A paper that's reopened from a transcript has one, which takes its strokes to practice, and leaves the transcript and the degree as they are.
 - **Abandoning** asks first, gives no degree, and leaves the yearbook and the latest transcript alone.
 - **Tabs.** Every tab that's in the finals follows the one sitting, and the first Summon of a paper counts. A stroke in one tab ends a look that's still going on in another.
 - **Secrets.** Practice never shows a diagram that the open sitting hasn't marked, even if another candidate happens to have the same one. It calls another candidate and says why, and does so at once in a tab that was already on that diagram, whose drawing is lost. An earlier transcript won't reopen such a paper either.
