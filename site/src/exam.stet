@@ -68,6 +68,9 @@ pub live yearbook = if @phase == :summoned and not @is_all_told {
 // The paper to go on to, once this one has been passed.
 pub live next_paper = if @grade is some(:pass | :distinction) { @paper.next() } else { none }
 
+// The finals allow only one hand-in.
+pub live can_amend = @room == :practice and @grade is some(:resit | :pass)
+
 // The notes on show are the verdict's, and once the grade is given, none is left out.
 tested claim if @verdict is some(told) {
   told.notes.first_items(@notes.size) == @notes and (not @is_all_told or @notes == told.notes)
@@ -164,6 +167,14 @@ pub fn try_again() {
   show_diagram()
 }
 
+pub fn amend() {
+  registry.catch_up()
+  if not @can_amend or @is_secret { return }
+  handed_in = copy chalking.strokes
+  clear_desk()
+  restore_drawing(handed_in)
+}
+
 pub fn call_next_candidate(chosen: Paper) {
   enter(:practice, any_candidate(), chosen)
   router.replace("?paper={@paper.name}&candidate={@candidate}")
@@ -175,6 +186,8 @@ pub fn enter(room: Room, candidate: Candidate, paper: Paper) {
 }
 
 pub fn restore_drawing(strokes: Script) {
+  tested claim chalking.strokes == strokes and not chalking.can_undo
+
   chalking.start_from(strokes)
   @phase = :drawing
 }

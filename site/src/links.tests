@@ -93,7 +93,7 @@ test "a diagram that's on show in practice is put away when its sitting begins i
 
 test "a practice tab that missed the start of the sitting doesn't show its diagram either" {
   set_time_limit(3m)
-  button = each("Show the diagram", "Summon", "Original", "Try again")
+  button = each("Show the diagram", "Summon", "Original", "Amend", "Try again")
   tab = open_exam()
   if button != "Show the diagram" {
     take_a_look(tab)

@@ -37,6 +37,9 @@ view ResultControls() {
   <button aria-pressed={exam.shows_original} on.click={exam.toggle_original()}>
     <Icon name={icons.eye}/>"Original"
   </button>
+  if exam.can_amend {
+    <button on.click={exam.amend()}><Icon name={icons.pencil}/>"Amend"</button>
+  }
   match exam.room {
     :practice => <PracticeControls/>
     :finals => if exam.paper.next() is some(paper) {
