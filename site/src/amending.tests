@@ -4,7 +4,7 @@ import ./player {
   color_on_slate, draw, has_chalk, portraits, readings, rough_bar, rough_hook, rough_ring, slate,
   start_drawing, summon,
 }
-import ./rules/hands { bar }
+import ./rules/hands { bar, octagon }
 import ./rules/stroke { Stroke }
 
 with test_tabs
@@ -95,4 +95,76 @@ test "Amend waits for the grade, and stands beside Original" {
   expect notes(tab).size == 1 and not tab.is_visible("Amend")
   wait(3s)
   expect tab.texts(css(".controls button"))[..3] == ["Original", "Amend", "Try again"]
+}
+
+test "a full slate can be amended, and Undo stops at what was handed in" {
+  set_time_limit(3m)
+  tab = hand_in(true_copy + strays)
+  expect marks(tab) == "Resit, 0 of 5 marks"
+  tab.click("Amend")
+  handed_in = readings(tab)
+  expect handed_in.size == 12 and tab.has_text(role(:alert), "That’s all the chalk.")
+  draw(tab, [bar(900, 700, 900, 900)])
+  expect readings(tab) == handed_in and tab.is_disabled("Undo")
+
+  tab.click("Redo bar L")
+  draw(tab, [octagon(850, 800, 80)])
+  expect readings(tab) == handed_in[..11] + ["Ring L stands alone"]
+  tab.click("Wipe")
+  expect readings(tab) == []
+  tab.click("Undo")
+  tab.click("Undo")
+  expect readings(tab) == handed_in and has_chalk(tab, 860, 65) and tab.is_disabled("Undo")
+  tab.press("ctrl+z")
+  expect readings(tab) == handed_in
+}
+
+test "Amend puts the original away, leaving asks first, and Try again still starts afresh" {
+  set_time_limit(2m)
+  tab = hand_in([rough_ring, rough_bar])
+  tab.click("Original")
+  expect has_chalk(tab, 880, 480)
+  tab.click("Amend")
+  expect has_chalk(tab, 400, 200) and not has_chalk(tab, 880, 480)
+  tab.click("Duke")
+  tab.click("Keep drawing")
+  expect readings(tab).size == 2
+
+  summon(tab)
+  expect tab.name_of(slate) == "Your drawing, as the candidate has marked it"
+  expect has_chalk(tab, 400, 200) and not has_chalk(tab, 880, 480)
+  tab.click("Try again")
+  wait(4500ms)
+  expect tab.texts(role(:timer)) == ["1"] and has_chalk(tab, 880, 480)
+  wait(600ms)
+  expect tab.is_visible("You’ve drawn 0. The diagram had 3 shapes.")
+  expect not has_chalk(tab, 400, 200) and not has_chalk(tab, 880, 480)
+}
+
+test "an amended drawing gets the same report as one that's drawn in one go" {
+  set_time_limit(3m)
+  (long_bar, straight_hook) = (bar(100, 400, 700, 400), bar(400, 500, 400, 800))
+  amended = hand_in([strays[0], rough_ring, rough_bar, strays[1]])
+  amended.click("Amend")
+  amended.click("Redo bar C")
+  draw(amended, [long_bar])
+  amended.click("Rub out bar A")
+  summon(amended)
+  amended.click("Amend")
+  draw(amended, [straight_hook])
+  summon(amended)
+  expected = (amended.texts(css(".exam-sheet")), demon(amended))
+  expect expected.1 == "A demon with a toadstool, a misplaced tail, a spare wing"
+
+  amended.close()
+  fresh = hand_in([rough_ring, long_bar, strays[1], straight_hook])
+  expect (fresh.texts(css(".exam-sheet")), demon(fresh)) == expected
+}
+
+test "a double click on Amend doesn't wipe or summon, and a reload then asks first" {
+  tab = hand_in([rough_ring, rough_bar])
+  tab.double_click("Amend")
+  expect readings(tab).size == 2 and tab.is_disabled("Undo")
+  tab.reload()
+  expect tab.browser_messages() == ["Leave site?"] and portraits(tab).size == 1
 }
