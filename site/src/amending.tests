@@ -168,3 +168,22 @@ test "a double click on Amend doesn't wipe or summon, and a reload then asks fir
   tab.reload()
   expect tab.browser_messages() == ["Leave site?"] and portraits(tab).size == 1
 }
+
+// With a long report above it, the slate has far to move.
+test "on a phone a Resit's buttons fit, and Amend brings the slate into view" {
+  set_time_limit(3m)
+  tab = hand_in(each<List<Stroke>>([rough_ring, rough_bar], true_copy + strays))
+  tab.resize(390, 640)
+  buttons = tab.bounding_boxes(css(".controls button"))
+  expect buttons.size == 5 and not tab.overflows_horizontally(css("html, .controls button"))
+  for i, button in buttons {
+    expect button.x >= 0.0 and button.x + button.width <= 390.0 and button.height >= 36.0
+    expect not buttons[..i].any(other => other.overlaps(button))
+  }
+
+  tab.click("Amend")
+  wait(1s)
+  box = tab.bounding_box(slate)
+  expect box.y >= 0.0 and box.y + box.height <= 640.0
+  expect not tab.overflows_horizontally(css("html"))
+}
