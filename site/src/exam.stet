@@ -2,6 +2,7 @@
 import router
 import storage
 import widgets/dialog
+import widgets/toasts
 import ./chalking
 import ./registry
 import ./rules/chalkwork { Script }
@@ -68,8 +69,8 @@ pub live yearbook = if @phase == :summoned and not @is_all_told {
 // The paper to go on to, once this one has been passed.
 pub live next_paper = if @grade is some(:pass | :distinction) { @paper.next() } else { none }
 
-// The finals allow only one hand-in.
-pub live can_amend = @room == :practice and @grade is some(:resit | :pass)
+// A sitting allows only one hand-in.
+pub live can_amend = (@room is :practice | :review(_)) and @grade is some(:resit | :pass)
 
 // The notes on show are the verdict's, and once the grade is given, none is left out.
 tested claim if @verdict is some(told) {
@@ -167,16 +168,20 @@ pub fn try_again() {
   show_diagram()
 }
 
+// Amending is always practice, so a paper that was reopened leaves its transcript as it is.
 pub fn amend() {
   registry.catch_up()
   if not @can_amend or @is_secret { return }
+  if @room != :practice { toasts.show("This is practice, so your transcript stays as it is.") }
   handed_in = copy chalking.strokes
-  clear_desk()
+  practice(@candidate, @paper)
   restore_drawing(handed_in)
 }
 
-pub fn call_next_candidate(chosen: Paper) {
-  enter(:practice, any_candidate(), chosen)
+pub fn call_next_candidate(chosen: Paper) { practice(any_candidate(), chosen) }
+
+fn practice(candidate: Candidate, paper: Paper) {
+  enter(:practice, candidate, paper)
   router.replace("?paper={@paper.name}&candidate={@candidate}")
 }
 

@@ -2,7 +2,8 @@ import json
 import test_tabs { BrowserTab, css, wait }
 import ../paint/chamber { chamber_height, chamber_width }
 import ../player {
-  best_degree, draw, has_chalk, open_finals, open_page, portraits, rough_hook, summon, take_a_look,
+  best_degree, draw, has_chalk, open_finals, open_page, portraits, readings, rough_hook, summon,
+  take_a_look,
 }
 import ../rules/paper { Paper }
 import ../rules/sitting { nearly_over, sitting_after }
@@ -142,7 +143,7 @@ test "a row reopens its paper's demon, marked slate, notes and Original" {
   expect tab.texts(css(".result")) == ["Resit 0 of 5 marks 4 needed to pass"]
   expect tab.texts(css(".note strong")) == List.filled(9, Text("A spare wing"))
   expect tab.name_of(css("#stage")) == "A demon with {List.filled(9, "a spare wing").join(", ")}"
-  expect tab.texts(css(".controls button")) == ["Original", "Back to the transcript"]
+  expect tab.texts(css(".controls button")) == ["Original", "Amend", "Back to the transcript"]
   expect has_chalk(tab, 860, 45)
   tab.click("Original")
   expect has_chalk(tab, 880, 480) and not has_chalk(tab, 860, 45)
@@ -166,4 +167,49 @@ test "an old transcript doesn't give away a diagram to a candidate who is sittin
   expect rows(tab).size == 6 and not tab.is_visible("Original")
   tab.click("Reopen Imp")
   expect tab.texts(css(".result")) == ["Distinction 5 of 5 marks 4 needed to pass"]
+}
+
+test "amending a reopened paper is practice, and leaves the transcript and the degree alone" {
+  set_time_limit(3m)
+  tab = open_finals(sitting: nearly_over([0, 0, 0, 0, 0, 1]))
+  summon(tab)
+  expect tab.texts(css(".controls button")) == ["Original", "On to graduation"]
+  tab.click("On to graduation")
+  tab.click("Reopen Imp")
+  expect tab.texts(css(".controls button")) == ["Original", "Back to the transcript"]
+  tab.click("Back to the transcript")
+  tab.click("Reopen Archdemon")
+  tab.click("Amend")
+  expect readings(tab).size == 9 and tab.is_disabled("Undo")
+  expect tab.address() == "/?paper=archdemon&candidate=1"
+  expect tab.has_text(css(".toast"), "This is practice")
+
+  tab.click("Latest transcript")
+  tab.click("Keep drawing")
+  tab.click("Rub out bar I")
+  summon(tab)
+  expect tab.texts(css(".result")) == ["Distinction 16 of 16 marks 12 needed to pass"]
+  expect portraits(tab)
+    == ["Agatha Gloomwick Archdemon · Distinction", "Agatha Gloomwick Archdemon · Pass"]
+  tab.visit("/?transcript=latest")
+  expect rows(tab).last() == "Archdemon 15 of 16 Pass" and award(tab) == ["63 of 64 marks", "First"]
+  expect best_degree(tab) == "Best degree: First, 63 of 64"
+}
+
+test "amending a reopened paper gives an open sitting no second hand-in, and spoils no secret" {
+  set_time_limit(3m)
+  tab = open_transcript([2, 2, 0, 0, 0, 0])
+  tab.click("Reopen Gremlin")
+  sitting = json.encode(sitting_after(copies([1]), is_official: false))
+  tab.store(:local, "sitting", sitting, is_heard: false)
+  tab.click("Amend")
+  expect rows(tab).size == 6 and tab.has_text(css(".toast"), "can’t be reopened yet")
+
+  tab.click("Reopen Imp")
+  tab.click("Amend")
+  summon(tab)
+  expect tab.texts(css(".marks")) == ["3 of 5 marks"]
+  tab.click("Resume the finals")
+  expect tab.texts(css(".marks")) == ["4 of 5 marks"] and not tab.is_visible("Amend")
+  expect tab.stored(:local, "sitting") == sitting
 }
