@@ -70,12 +70,13 @@ Recognizing a stroke's kind, and how two shapes are related, is only tested. Wha
 | Every deformity corresponds to one listed mistake. | Given the matching, every listed mistake is a real difference, and every difference is listed, just once (marking.stet). There's one note for each mistake, with its cost and one deformity (verdict.stet). A demon paints each deformity that it's given once (paint/creature.stet). | Which of the seven deformities a mistake causes, and how each looks. That the report, the red chalk and the demon are given those notes. That no number covers another, on the slate or at any site on the demon. |
 | The marks are as described above. | What a diagram is worth, what each mistake costs, and that the costs add up to what scheme.stet says is lost. A distinction means no mistakes, and a pass means losing at most a quarter of the marks (marking.stet). | That the report shows those numbers. |
 | The player can see how a stroke was recognized, and redo it. | Each stroke has one reading, with its own letter and position. Its kind was recognized from that stroke alone, and is the kind that's marked (wording.stet, shape.stet). A redo replaces the stroke at the chosen position and no other, even on a full slate (chalkwork.stet). | The links that a reading lists, the colors and labels on the slate, that a row's buttons pass on its reading's position, and Undo. |
+| Amend starts from exactly the strokes that were handed in, and the result is marked as if it were drawn in one go. | A slate that's started from some strokes has just those, in the same order (chalkwork.stet). Marks, mistakes and deformities follow from the diagram and the strokes alone (drawing.stet, verdict.stet). | That the page starts from the strokes that were handed in, that Undo stops there, and that the report reads the same. That Amend is offered just for a mistake, never in a sitting, and changes no transcript. |
 | In a sitting, there's one look at each diagram before it's marked, and one hand-in. | A sitting grants a look or a hand-in just when that paper is due one, and nothing gives a look back or changes what was handed in. It calls a diagram secret just when it has yet to mark that very one (sitting.stet). | That the page asks the saved sitting first and obeys it, through reloads, pauses, links, two tabs and full storage. That practice and old transcripts put a secret diagram away, and that no sitting begins over an open one. |
 | A degree follows from just the six results on the transcript. | Its marks are the sums of the six rows, and its class is the one in the table above (degree.stet, transcript.stet). | That the transcript shows those rows and figures, and what the next class up required. |
 | The best degree never gets worse. | Putting a new degree to it replaces it just when that's an official degree with a higher class, or the same class and a higher share. It's never lost or lowered by that (degree.stet). | That the sixth Summon does so, to the best that's saved, and that a link's sitting is unofficial. |
 | A drawing is marked the same in the finals as in practice, and whenever it's reopened. | A sitting keeps just the strokes that it's handed, and they read back exactly once saved (sitting.stet). Each row of a transcript has the marks and deformities of that paper's strokes against that paper's diagram (transcript.stet). | That the page hands in and reopens the right strokes, and shows the same report for them. |
 
-It's also proved that the slate never holds more than twelve strokes, and that a portrait has its verdict's grade and deformities. Adding one to the yearbook never lowers a best grade, gives none but that portrait's, and drops only the oldest of nineteen demons. That the page saves the portrait, and only once, is only tested. It's proved that the page only abandons a sitting after a yes to a question. The five `tested claim`s in exam.stet and finals.stet aren't proved, but are checked after each event of the page tests. Redo and Rub out check at run time that their stroke exists.
+It's also proved that the slate never holds more than twelve strokes, and that a portrait has its verdict's grade and deformities. Adding one to the yearbook never lowers a best grade, gives none but that portrait's, and drops only the oldest of nineteen demons. That the page saves the portrait, and only once, is only tested. It's proved that the page only abandons a sitting after a yes to a question. The six `tested claim`s in exam.stet and finals.stet aren't proved, but are checked throughout the page tests. Redo and Rub out check at run time that their stroke exists.
 
 It's only tested that no line of a diagram hides another, and that a missing shape is dotted in as its own kind. Where that's dotted is a best guess, so tracing it may not mend the drawing. How the page sounds isn't tested. Nor is ending a look when the browser puts the page in its Back cache, which was only tried by hand, with a made-up event.
 
