@@ -172,7 +172,10 @@ pub fn try_again() {
 pub fn amend() {
   registry.catch_up()
   if not @can_amend or @is_secret { return }
-  if @room != :practice { toasts.show("This is practice, so your transcript stays as it is.") }
+  if @room != :practice {
+    toasts.show("This is practice, so your transcript stays as it is.")
+  }
+
   handed_in = copy chalking.strokes
   practice(@candidate, @paper)
   restore_drawing(handed_in)
