@@ -58,27 +58,38 @@ Anything less is No degree. At graduation the demon makes a speech, in a mortarb
 
 ## The rules that it keeps
 
-The rules are in site/src/rules, which has no vars or views. site/src/paint draws on canvases, site/src/views has the markup, exam.stet and chalking.stet hold the state, registry.stet saves the finals, and finals.stet leads in and out of them. The proofs cover calls that return, so they don't rule out a panic.
+The rules are in site/src/rules, which has no vars or views. site/src/paint draws on canvases, site/src/views has the markup, exam.stet and chalking.stet hold the state, registry.stet saves the finals, and finals.stet leads in and out of them.
 
-Recognizing a stroke's kind, and how two shapes are related, is only tested. What's proved about marking takes those as given.
+Three gaps apply to every rule below.
+
+- Recognizing a stroke's kind, and how two shapes are related, is only tested. The proofs about marking take those as given.
+- The proofs are about the rules. That the page gives them the right strokes, and shows and saves their answers, is only tested.
+- The proofs don't rule out a crash.
 
 | Rule | Proved | Only tested |
 |-|-|-|
-| Stroke order, overall size and position never affect the grade. | Shuffling any drawing's strokes, moving it, and resizing it by any ratio gives the same marks and mistakes (fairness.stet). That's for points that land exactly on the slate's grid, which is a million steps across. | That a mouse's drawing does land there when it's moved by whole pixels, doubled or tripled. The limit on rounding for other copies, below. That true copies get full marks even if they're shaky, turned or mirrored, and that the page hands in what was drawn. |
+| Stroke order, overall size and position never affect the grade. | Shuffling any drawing's strokes, moving it, and resizing it by any ratio gives the same marks and mistakes (fairness.stet). That's if no stroke becomes small enough to be taken for a slip, and every point lands exactly on the slate's grid, which is a million steps across. | That a mouse's drawing does land there when it's moved by whole pixels, doubled or tripled. The limit on rounding for other copies, below. That true copies get full marks even if they're shaky, turned or mirrored. |
 | Each drawn shape matches at most one original shape. | No matching can use a drawn shape twice (matching.stet). Every original shape is either matched with a drawn one that isn't a smudge, or listed as missing (marking.stet). | That a tie goes to the missing shape with more links, and then to the nearer shape. That a copy which lacks one shape has just that mistake. |
-| Stopping the search early never costs a pass. | If any matching would pass, the one that's used loses no more marks than it does (marking.stet). That's for any drawing, and any diagram of fewer than 100 shapes. | That a drawing which can't pass gets its best matching too, on the four-shape paper alone. |
-| Every deformity corresponds to one listed mistake. | Given the matching, every listed mistake is a real difference, and every difference is listed, just once (marking.stet). There's one note for each mistake, with its cost and one deformity (verdict.stet). A demon paints each deformity that it's given once (paint/creature.stet). | Which of the seven deformities a mistake causes, and how each looks. That the report, the red chalk and the demon are given those notes. That no number covers another, on the slate or at any site on the demon. |
-| The marks are as described above. | What a diagram is worth, what each mistake costs, and that the costs add up to what scheme.stet says is lost. A distinction means no mistakes, and a pass means losing at most a quarter of the marks (marking.stet). | That the report shows those numbers. |
-| The player can see how a stroke was recognized, and redo it. | Each stroke has one reading, with its own letter and position. Its kind was recognized from that stroke alone, and is the kind that's marked (wording.stet, shape.stet). A redo replaces the stroke at the chosen position and no other, even on a full slate (chalkwork.stet). | The links that a reading lists, the colors and labels on the slate, that a row's buttons pass on its reading's position, and Undo. |
+| Stopping the search early never costs a pass. | A drawing that could pass gets the matching that loses the fewest marks, on every paper (marking.stet). | That a Resit gets its best matching too, on the four-shape paper alone. On the last paper, it sometimes doesn't. |
+| Every deformity corresponds to one listed mistake. | Given the matching, every listed mistake is a real difference, and every difference is listed, just once (marking.stet). There's one note for each mistake, with its cost and one deformity (verdict.stet). A demon paints each deformity that it's given once (paint/creature.stet). | Which of the seven deformities a mistake causes, and how each looks. That no number covers another, on the slate or at any site on the demon. |
+| The marks are as described above. | A diagram is worth a mark for each shape and link, and each mistake costs what's said above. A distinction means no mistakes, and a pass means losing at most a quarter of the marks (marking.stet, scheme.stet). | |
+| The player can see how a stroke was recognized, and redo it. | Each stroke has one reading. The kind that it gives comes from that stroke alone, and is the kind that's marked (wording.stet, shape.stet). A redo replaces the chosen stroke and no other, even on a full slate (chalkwork.stet). | A reading's letter and links, and the colors and labels on the slate. That a row's buttons act on that row's stroke, and Undo. |
 | Amend starts from exactly the strokes that were handed in, and the result is marked as if it were drawn in one go. | A slate that's started from some strokes has just those, in the same order (chalkwork.stet). Marks, mistakes and deformities follow from the diagram and the strokes alone (drawing.stet, verdict.stet). | That the page starts from the strokes that were handed in, that Undo stops there, and that the report reads the same. That Amend is offered just for a mistake, never in a sitting, and changes no transcript. |
-| In a sitting, there's one look at each diagram before it's marked, and one hand-in. | A sitting grants a look or a hand-in just when that paper is due one, and nothing gives a look back or changes what was handed in. It calls a diagram secret just when it has yet to mark that very one (sitting.stet). | That the page asks the saved sitting first and obeys it, through reloads, pauses, links, two tabs and full storage. That practice and old transcripts put a secret diagram away, and that no sitting begins over an open one. |
-| A degree follows from just the six results on the transcript. | Its marks are the sums of the six rows, and its class is the one in the table above (degree.stet, transcript.stet). | That the transcript shows those rows and figures, and what the next class up required. |
-| The best degree never gets worse. | Putting a new degree to it replaces it just when that's an official degree with a higher class, or the same class and a higher share. It's never lost or lowered by that (degree.stet). | That the sixth Summon does so, to the best that's saved, and that a link's sitting is unofficial. |
-| A drawing is marked the same in the finals as in practice, and whenever it's reopened. | A sitting keeps just the strokes that it's handed, and they read back exactly once saved (sitting.stet). Each row of a transcript has the marks and deformities of that paper's strokes against that paper's diagram (transcript.stet). | That the page hands in and reopens the right strokes, and shows the same report for them. |
+| In a sitting, there's one look at each diagram before it's marked, and one hand-in. | A sitting grants a look or a hand-in just when that paper is due one, and nothing gives a look back or changes what was handed in (sitting.stet). | That this holds through reloads, pauses, links, two tabs and full storage, and that no sitting begins over an open one. |
+| Practice never shows a diagram that the open sitting hasn't marked. | Such a diagram counts as secret, and so does another candidate's that has exactly the same strokes in the same order (sitting.stet). That leaves out one which only looks the same, and practice does show those (bug 1 in REVIEWS.md). | That practice and old transcripts put a secret diagram away. |
+| A degree follows from just the six results on the transcript. | Its marks are the sums of the six rows, and its class is the one in the table above (degree.stet, transcript.stet). | What the transcript says that the next class up required. |
+| The best degree never gets worse. | A new degree replaces the best just when it's official and better: a higher class, or the same class and a higher share of the marks (degree.stet). | That the sixth Summon updates the best degree, and that a link's sitting is unofficial. |
+| A drawing is marked the same in the finals as in practice, and whenever it's reopened. | A sitting keeps just the strokes that it's handed, and saving and loading don't change them (sitting.stet). Each row of a transcript has the marks and deformities of that paper's strokes against that paper's diagram (transcript.stet). | That the report reads the same each time. |
 
-It's also proved that the slate never holds more than twelve strokes, and that a portrait has its verdict's grade and deformities. Adding one to the yearbook never lowers a best grade, gives none but that portrait's, and drops only the oldest of nineteen demons. That the page saves the portrait, and only once, is only tested. It's proved that the page only abandons a sitting after a yes to a question. The six `tested claim`s in exam.stet and finals.stet aren't proved, but are checked throughout the page tests. Redo and Rub out check at run time that their stroke exists.
+These are proved too:
 
-It's only tested that no line of a diagram hides another, and that a missing shape is dotted in as its own kind. Where that's dotted is a best guess, so tracing it may not mend the drawing. How the page sounds isn't tested. Nor is ending a look when the browser puts the page in its Back cache, which was only tried by hand, with a made-up event.
+- The slate never holds more than twelve strokes.
+- A portrait has the grade and deformities that its drawing earned. Adding it to the yearbook never lowers a best grade, and can raise only its own paper's, to its own grade. The yearbook keeps the latest 18. That each Summon adds just one is only tested.
+- The page abandons a sitting only after the player has said yes to a question. That it was the question about that sitting is only tested.
+
+The six `tested claim`s in exam.stet and finals.stet aren't proved, but are checked throughout the page tests. Redo and Rub out check at run time that their stroke exists.
+
+It's only tested that no line of a diagram hides another, and that a missing shape is dotted in as its own kind. Where that's dotted is a best guess, so tracing it may not mend the drawing. How the page sounds isn't tested. Nor is ending a look when the browser puts the page in its Back cache, which was only tried by hand.
 
 The finals' rules are kept in one browser's storage, so they don't hold against someone who edits or clears it, or opens the link in another browser. That storage has no lock, so two tabs that act within a few milliseconds could both count, and a browser that crashes may forget its last minute.
 
