@@ -40,3 +40,40 @@ On the released page, in Chromium, with a mouse and with simulated touch:
 In tests that weren't committed, 1,500 diagrams of each paper were copied turned, shaky, small and in a phone's pixels. Every copy got full marks.
 
 A real phone, a pen, sound and other browsers weren't tried.
+
+## 2027-01-08, a second review, at 47472d1
+
+This one looked where the first didn't, and found one more bug. The code hasn't changed, so the two above are still open.
+
+### Bug
+
+**3. On a phone on its side, the lower part of the slate takes no chalk, and position changes the grade.**
+
+- Input: on a touch screen of 844 by 390, open `?finals=1`, and take the look. Scroll down 180 pixels, so that the slate's middle fills the screen. Draw a true copy well within the wooden frame: a ring of radius 70 about (610, 126), a bar right across it, and a hook from (610, 161) down through the ring to (610, 265), where it curls to the left.
+- Right answer: a distinction, 5 of 5, which the same movements get 156 pixels higher on the slate. SPEC.md says that position never affects the grade.
+- What it did: the ring and the hook were flattened against an unmarked line across the slate. Summon gave a pass, 4 of 5, with an extra horn for "hook C touches ring A from inside". Drawn another 140 pixels lower, all three strokes were ignored.
+- The slate is 625 pixels high within its frame, and only the top 346 take chalk. The rest looks just the same. After scrolling down to Summon, that dead part is nearly all of the slate that shows, so the drawing seems to have been wiped.
+- A mouse does the same in a window of 911 by 433, which is a small laptop zoomed to 150%. The dead part is 288 pixels at 932 by 430, 175 at 740 by 360, and 23 at 990 by 600. There's none at 390 by 664, or in the four windows tried that were 1,000 wide or more.
+
+### For the owner to decide
+
+- **On that same screen, the demon arrives with its extra horn out of view.** At 844 by 390, Summon scrolls to a view that cuts off the horn, the red chalk and the grade. Each can be scrolled to.
+- **A light high-contrast theme turns the slate white,** and the chalk stays pale. With forced colors on, the bars and the dots that mark touches are very faint.
+- **The slate goes blank if the browser's graphics restart.** After Chromium's GPU process was crashed on purpose, two strokes were still listed, but neither was shown five seconds later.
+- **On a phone, a toast can cover the next button.** At 390 by 664, the ten-second toast about a secret diagram lay over Show the diagram, and took the tap.
+
+### What was tried
+
+On the built page, in Chromium, with a mouse and with simulated touch:
+
+- Fourteen sizes of window, turning the phone during a look and between strokes, reduced motion and forced colors.
+- Ctrl+Z after a reload, behind a dialog and on a Cyrillic keyboard. Escape in a dialog, and a right click during a stroke.
+- Storage that's blocked, or cleared during a sitting. A whole sitting with twelve strokes on every paper, eleven of them of 600 points, which saved 2.2 million characters and never paused for more than 0.4 seconds. A long scribble.
+
+In a native program that wasn't committed:
+
+- All 600,000 diagrams. Each was invented in under half a second, has no smudge, and has the same kinds and relations as a turned, smaller copy of it.
+- 40,000 pairs of bars that cross exactly at their middles, in whole pixels, and 80,000 pairs with a ring of 0.9 to 2.3 laps. Every one was read rightly.
+- 240 sizes of hook. Those with a slight or very tight crook are read as bars, and those that nearly close as rings.
+
+A real phone, a pen, sound and other browsers weren't tried.
