@@ -1,0 +1,68 @@
+// The slate and the demon in windows of every shape.
+import math { tau }
+import test_tabs { BoundingBox, BrowserTab, css }
+import ./player { open_exam, readings, summon, take_a_look }
+import ./rules/geometry { Point }
+
+with test_tabs
+
+const frame = css(".slate")
+const frame_width = 10.0
+
+type Screen = (Int, Int)
+
+fn open_in(window: Screen) -> BrowserTab {
+  tab = open_exam()
+  tab.resize(window.0, window.1)
+  tab
+}
+
+fn is_in_view(box: BoundingBox, window: Screen) -> Bool {
+  box.x >= 0.0
+    and box.y >= 0.0
+    and box.x + box.width <= F64(window.0)
+    and box.y + box.height <= F64(window.1)
+}
+
+// These are in pixels, about the ring's center.
+const ring = List.filled_by(13, i => Point(0, 0).step(F64(i) * tau / 12.0, 50))
+const bar: List<Point> = [Point(-50, 0), Point(50, 0)]
+const crossing_hook: List<Point> = [Point(0, 25), Point(0, 110), Point(-12, 122), Point(-24, 106)]
+const floating_hook: List<Point> = [Point(-18, 18), Point(14, 18), Point(20, 25), Point(10, 32)]
+
+// `center` is measured from the frame's corner, since the frame is all that a player has to go by.
+fn draw_about(tab: BrowserTab, center: Point, paths: [List<Point>]) {
+  for path in paths {
+    for i, point in path {
+      tab.point_at(frame, center.x + point.x, center.y + point.y)
+      if i == 0 { tab.pointer_down() }
+    }
+
+    tab.pointer_up()
+  }
+}
+
+test "a true copy is a distinction just within the top of the frame, and just within the bottom" {
+  set_time_limit(4m)
+  tab = open_in(each((844, 390), (911, 433), (667, 375), (768, 1024)))
+  tab.click("Show the diagram")
+  for y in [frame_width + 52.0, tab.bounding_box(frame).height - frame_width - 124.0] {
+    tab.click("I have it")
+    tab.scroll_by(frame, 0, tab.bounding_box(frame).y + y - 100.0)
+    draw_about(tab, Point(150, y), [ring, bar, crossing_hook])
+    expect readings(tab).size == 3
+    summon(tab)
+    expect tab.texts(css(".result")) == ["Distinction 5 of 5 marks 4 needed to pass"]
+    tab.click("Try again")
+  }
+}
+
+test "on a phone on its side, the demon arrives with its extra horn in view" {
+  tab = open_in((844, 390))
+  take_a_look(tab)
+  draw_about(tab, Point(150, 150), [ring, bar, floating_hook])
+  summon(tab)
+  expect tab.texts(css(".result")) == ["Pass 4 of 5 marks 4 needed to pass"]
+  expect tab.name_of(css("#stage")) == "A demon with an extra horn"
+  expect is_in_view(tab.bounding_box(css("#stage")), (844, 390))
+}
