@@ -1,7 +1,7 @@
 // The slate and the demon in windows of every shape.
 import math { tau }
 import test_tabs { BoundingBox, BrowserTab, css }
-import ./player { open_exam, readings, summon, take_a_look }
+import ./player { open_exam, readings, slate, start_drawing, summon, take_a_look }
 import ./rules/geometry { Point }
 
 with test_tabs
@@ -10,6 +10,10 @@ const frame = css(".slate")
 const frame_width = 10.0
 
 type Screen = (Int, Int)
+
+// Common sizes, the smallest, and both sides of each width at which the layout changes.
+const widths = [320, 390, 479, 568, 619, 620, 768, 844, 999, 1000, 1280, 2560]
+const heights = [320, 390, 433, 600, 844, 1440]
 
 fn open_in(window: Screen) -> BrowserTab {
   tab = open_exam()
@@ -65,4 +69,62 @@ test "on a phone on its side, the demon arrives with its extra horn in view" {
   expect tab.texts(css(".result")) == ["Pass 4 of 5 marks 4 needed to pass"]
   expect tab.name_of(css("#stage")) == "A demon with an extra horn"
   expect is_in_view(tab.bounding_box(css("#stage")), (844, 390))
+}
+
+test "in any window, what takes chalk is a square that fills the frame" {
+  set_time_limit(4m)
+  tab = start_drawing()
+  var misfits = List<Screen>()
+  for width in widths {
+    for height in heights {
+      tab.resize(width, height)
+      (outer, inner) = (tab.bounding_box(frame), tab.bounding_box(slate))
+      errors = [
+        inner.height - inner.width,
+        inner.x - outer.x - frame_width,
+        inner.y - outer.y - frame_width,
+        outer.width - inner.width - frame_width * 2.0,
+        outer.height - inner.height - frame_width * 2.0,
+      ]
+      if errors.any(error => error.abs() > 0.1) { misfits.push((width, height)) }
+    }
+  }
+
+  expect misfits == []
+}
+
+test "after a phone is turned, chalk lands under the pointer from corner to corner" {
+  set_time_limit(4m)
+  (long, short) = each((568, 320), (844, 390), (1024, 768))
+  tab = open_in((short, long))
+  take_a_look(tab)
+  for window in [(long, short), (short, long)] {
+    tab.resize(window.0, window.1)
+    box = tab.bounding_box(frame)
+    expect is_in_view(box, window)
+
+    inset = frame_width + 1.0
+    corners: List<Point> = [Point(inset, inset), Point(box.width - inset, box.height - inset)]
+    draw_about(tab, Point(0, 0), [corners])
+    expect corners.all(at => tab.color_at(slate, at.x - frame_width, at.y - frame_width).a > 0)
+    tab.click("Wipe")
+  }
+}
+
+test "in any window, the whole demon is in view when it arrives" {
+  set_time_limit(4m)
+  width = each(widths)
+  tab = open_in((width, 800))
+  for height in heights {
+    tab.resize(width, height)
+    take_a_look(tab)
+    draw_about(tab, Point(100, 100), [bar])
+    tab.click("Summon")
+    stage = tab.bounding_box(css("#stage"))
+    expect is_in_view(stage, (width, height))
+
+    // A chamber that's any wider than this is cropped to below the top of a demon's head.
+    expect stage.width <= stage.height / 1.09
+    tab.click("Imp")
+  }
 }
