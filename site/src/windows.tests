@@ -1,7 +1,7 @@
 // The slate and the demon in windows of every shape.
 import math { tau }
-import test_tabs { BoundingBox, BrowserTab, css }
-import ./player { open_exam, readings, slate, start_drawing, summon, take_a_look }
+import test_tabs { BoundingBox, BrowserTab, css, role }
+import ./player { open_exam, open_page, readings, slate, start_drawing, summon, take_a_look }
 import ./rules/geometry { Point }
 
 with test_tabs
@@ -69,6 +69,16 @@ test "on a phone on its side, the demon arrives with its extra horn in view" {
   expect tab.texts(css(".result")) == ["Pass 4 of 5 marks 4 needed to pass"]
   expect tab.name_of(css("#stage")) == "A demon with an extra horn"
   expect is_in_view(tab.bounding_box(css("#stage")), (844, 390))
+}
+
+test "on a small screen, the finals' one look shows the whole diagram and the count of seconds" {
+  set_time_limit(2m)
+  window = each<Screen>((568, 320), (600, 400), (320, 568))
+  tab = open_page("/?finals=1")
+  tab.resize(window.0, window.1)
+  tab.click("Show the diagram")
+  expect is_in_view(tab.bounding_box(slate), window)
+  expect is_in_view(tab.bounding_box(role(:timer)), window)
 }
 
 test "in any window, what takes chalk is a square that fills the frame" {
