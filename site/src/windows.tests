@@ -3,6 +3,7 @@ import math { tau }
 import test_tabs { BoundingBox, BrowserTab, css, role }
 import ./player { open_exam, open_page, readings, slate, start_drawing, summon, take_a_look }
 import ./rules/geometry { Point }
+import ./rules/sitting { Sitting }
 
 with test_tabs
 
@@ -101,6 +102,34 @@ test "in any window, what takes chalk is a square that fills the frame" {
   }
 
   expect misfits == []
+}
+
+test "in any window, the whole slate is in view for the look, and again for drawing" {
+  set_time_limit(4m)
+  width = each(widths)
+  tab = open_exam()
+  for height in heights {
+    tab.resize(width, height)
+    tab.click("Show the diagram")
+    expect [frame, role(:timer)].all(part => is_in_view(tab.bounding_box(part), (width, height)))
+    tab.click("I have it")
+    expect is_in_view(tab.bounding_box(frame), (width, height))
+    tab.click("Imp")
+  }
+}
+
+test "a toast hides none of the diagram, and doesn't keep the chalk from the slate" {
+  tab = open_page("/?paper=imp&candidate=1", sitting: Sitting(1, true))
+  tab.resize(568, 320)
+  toast = css(".toast")
+  expect tab.is_visible(toast)
+  tab.click("Show the diagram")
+  expect not tab.is_visible(toast)
+  tab.click("I have it")
+  (over, under) = (tab.bounding_box(toast), tab.bounding_box(frame))
+  expect over.overlaps(under)
+  draw_about(tab, Point(max(over.x - under.x, 0.0) + 70.0, over.y - under.y + 30.0), [bar])
+  expect readings(tab) == ["Bar A stands alone"]
 }
 
 test "after a phone is turned, chalk lands under the pointer from corner to corner" {
