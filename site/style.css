@@ -20,8 +20,10 @@ body {
 
 /* The slate is as large as the window allows, and the other columns are measured by it. */
 .hall {
+  /* Neither the slate nor the chamber is ever higher than this, so each can be seen whole. */
+  --tallest: calc(100dvh - 24px);
   --sheet: clamp(290px, 24vw, 400px);
-  --slate: clamp(370px, min((100vw - var(--sheet) - 88px) * 0.6, 100dvh - 210px), 820px);
+  --slate: clamp(min(370px, var(--tallest)), min((100vw - var(--sheet) - 88px) * 0.6, 100dvh - 210px), 820px);
   width: fit-content;
   margin: 0 auto;
   padding: 0 16px 40px;
@@ -47,6 +49,7 @@ h1 {
 }
 
 .desk {
+  --chamber-height: var(--slate);
   display: grid;
   grid-template:
     "chamber slate sheet" var(--slate)
@@ -77,6 +80,16 @@ h1 {
   object-position: 50% 85%;
   scroll-margin-top: 200px;
 }
+
+/* What's above the chamber is only scrolled to if that leaves all of the demon in view. */
+.desk[data-phase="summoned"] #stage {
+  scroll-margin-top: min(200px, var(--tallest) + 12px - var(--chamber-height));
+}
+
+/* In a small window a toast lies over the slate, where it mustn't hide the diagram or take chalk. */
+.hall:has([data-phase="studying"]) .toasts { visibility: hidden }
+.hall:has([data-phase="drawing"]) :is(.toasts, .toast) { pointer-events: none }
+.toast button { pointer-events: auto }
 
 .controls {
   grid-area: controls;
@@ -145,25 +158,34 @@ h1 {
   .exam-sheet { contain: none }
   #stage { contain: size }
 
+  /* At these widths, the chamber is just as high as the slate. */
   .desk {
+    --chamber-height: min(60vw, var(--tallest));
     grid-template:
       "chamber slate"
       "speech controls"
       "sheet sheet"
-      / minmax(0, 2fr) min(58%, 100dvh - 24px);
+      / minmax(0, 2fr) minmax(0, 3fr);
+    max-width: calc(var(--tallest) * 5 / 3 + 16px);
+    margin-inline: auto;
   }
 
   .graduation { grid-template: "chamber sheet" 1fr "speech sheet" auto / minmax(0, 2fr) minmax(0, 3fr) }
 }
 
-/* On a phone the chamber is small until there's a demon in it. */
 @media (width < 620px) {
   .hall { padding-inline: 10px }
   .hall > header { gap: 2px; justify-content: center; padding: 10px 0 }
   h1 { order: -1; font-size: 1.45rem }
   .sound { order: -1 }
+  .graduation { grid-template: "chamber" 110vw "speech" "sheet" / minmax(0, 1fr); gap: 10px }
+  .controls button { padding-inline: 11px; font-size: 1rem }
+}
 
+/* On an upright phone the chamber is small until there's a demon in it. */
+@media (width < 620px) and (aspect-ratio < 3/2) {
   .desk {
+    --chamber-height: min(110vw, var(--tallest));
     grid-template:
       "chamber speech" minmax(126px, auto)
       "slate slate"
@@ -171,12 +193,13 @@ h1 {
       "sheet sheet"
       / 84px minmax(0, 1fr);
     gap: 10px;
+    max-width: var(--tallest);
   }
 
   .desk[data-phase="summoned"] {
-    grid-template: "chamber" 110vw "speech" "sheet" "slate" "controls" / minmax(0, 1fr);
+    grid-template: "chamber" var(--chamber-height) "speech" "sheet" "slate" "controls" / minmax(0, 1fr);
   }
 
-  .graduation { grid-template: "chamber" 110vw "speech" "sheet" / minmax(0, 1fr); gap: 10px }
-  .controls button { padding-inline: 11px; font-size: 1rem }
+  /* Any wider, and it would be cropped to below the top of the demon's head. */
+  .desk #stage { justify-self: center; max-width: calc(var(--chamber-height) / 1.1) }
 }

@@ -49,6 +49,17 @@ view Page() {
     Window.scroll_into_view(if exam.phase is :studying | :drawing { "slate" } else { "stage" })
   }
 
+  // Only the width counts, since a phone's toolbar changes the height as the page is scrolled.
+  task find_the_slate_after_turning {
+    run while exam.phase is :studying | :drawing
+
+    loop {
+      (width, _) = Window.size()
+      await Window.wait_for(["resize"])
+      if Window.size().0 != width { Window.scroll_into_view("slate") }
+    }
+  }
+
   <div class="hall dark" on.keydown={hear_key(event)}>
     <header><h1>"Summoning Circle Exam"</h1><Papers/><SoundSwitch/></header>
     <FinalsBar/>

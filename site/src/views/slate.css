@@ -1,5 +1,7 @@
+/* The frame is never stretched, so that it always fits round the canvas. */
 .slate {
   grid-area: slate;
+  align-self: start;
   position: relative;
   border: 10px solid;
   border-color: #6b4a2f #573a24 #462d1b #5e4028;
