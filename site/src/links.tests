@@ -72,6 +72,29 @@ test "so does a link to another candidate who has the same diagram" {
   expect says_why(tab) and not tab.address().ends_with("candidate=1245")
 }
 
+test "so does a link to the same picture, though its strokes were invented another way round" {
+  set_time_limit(3m)
+  (sitter, paper, double) =
+    each((1, "imp", 65841), (21, "imp", 2136), (129, "imp", 3503), (344, "gremlin", 5693))
+
+  tab = open_page("/?finals={sitter}")
+  tab.visit("/?paper={paper}&candidate={double}")
+  expect says_why(tab) and not tab.address().ends_with("candidate={double}")
+}
+
+test "another picture isn't put away, and nor is the same one once it has been marked" {
+  tab = open_page("/?finals=1")
+  tab.visit("/?paper=imp&candidate=2")
+  expect tab.address() == "/?paper=imp&candidate=2" and not says_why(tab)
+  tab.click("Resume the finals")
+  take_a_look(tab)
+  draw(tab, [rough_bar])
+  summon(tab)
+  tab.visit("/?paper=imp&candidate=65841")
+  tab.click("Show the diagram")
+  expect tab.address() == "/?paper=imp&candidate=65841" and has_chalk(tab, 880, 480)
+}
+
 test "a marked diagram can be practiced, which leaves the sitting alone" {
   tab = open_after_imp("/?paper=imp&candidate=1")
   expect speaker(tab) == "Agatha Gloomwick" and not says_why(tab)

@@ -6,7 +6,7 @@ import ../player {
   take_a_look,
 }
 import ../rules/paper { Paper }
-import ../rules/sitting { nearly_over, sitting_after }
+import ../rules/sitting { Sitting, nearly_over, sitting_after }
 import ../rules/stroke { Stroke }
 import ../rules/transcript { copies, copy_of }
 
@@ -167,6 +167,16 @@ test "an old transcript doesn't give away a diagram to a candidate who is sittin
   expect rows(tab).size == 6 and not tab.is_visible("Original")
   tab.click("Reopen Imp")
   expect tab.texts(css(".result")) == ["Distinction 5 of 5 marks 4 needed to pass"]
+}
+
+test "nor to another candidate who has the same picture" {
+  set_time_limit(2m)
+  tab = open_transcript([0, 0, 0, 0, 0, 0])
+  tab.store(:local, "sitting", json.encode(Sitting(65841, false)))
+  tab.click("Reopen Imp")
+  expect rows(tab).size == 6 and tab.has_text(css(".toast"), "can’t be reopened yet")
+  tab.click("Reopen Gremlin")
+  expect tab.is_visible("Original")
 }
 
 test "amending a reopened paper is practice, and leaves the transcript and the degree alone" {
