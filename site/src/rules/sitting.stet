@@ -3,6 +3,7 @@ import json { Json }
 import ./chalkwork { Script }
 import ./diagram { invent }
 import ./paper { Candidate, Paper }
+import ./stroke { Stroke }
 import ./transcript { Transcript, paper_count }
 
 // How far the present paper has got. A look is spent once it begins, so there's no case for
@@ -94,6 +95,11 @@ pub fn Sitting.advance(edit self, candidate: Candidate, paper: Paper, step: Step
 pub fn Sitting.keeps_secret(self, candidate: Candidate, paper: Paper) -> Bool {
   claim result == (not @has_marked(paper) and invent(paper, candidate) == invent(paper, @candidate))
 
+  // A player can't see which stroke came first, or from which end it was drawn.
+  spec shown = invent(paper, candidate)
+  spec due = invent(paper, @candidate)
+  claim if not @has_marked(paper) and retraces(shown, due) and retraces(due, shown) { result }
+
   Int(paper) >= @scripts.size and invent(paper, candidate) == invent(paper, @candidate)
 }
 
@@ -117,6 +123,14 @@ spec fn Sitting.has_marked(self, paper: Paper) -> Bool { Int(paper) < @scripts.s
 
 spec fn Sitting.has_shown(self, paper: Paper) -> Bool {
   @has_marked(paper) or (Int(paper) == @scripts.size and @progress is :drawing(_))
+}
+
+spec fn retraces(copied: [Stroke], original: [Stroke]) -> Bool {
+  every stroke in copied {
+    any other in original {
+      every spot in stroke { other.has(spot) }
+    }
+  }
 }
 
 spec fn carries_on(was: Sitting, now: Sitting) -> Bool {

@@ -1,3 +1,4 @@
+import ./geometry { length_of, path_of }
 import ./transcript { copies, copy_of }
 
 // A sitting that has just handed in the last of these scripts.
@@ -53,6 +54,35 @@ test "a diagram is secret until it's marked, whoever else has it" {
   expect not sitting.keeps_secret(2, :gremlin)
   expect Sitting(811, true).keeps_secret(1245, :imp)
   expect not Sitting(811, true).keeps_secret(1245, :gremlin)
+}
+
+// Whether all of one diagram's chalk is on top of the other's, as near as a screen can show.
+fn lies_on(upper: [Stroke], lower: [Stroke]) -> Bool {
+  lines = lower.map(stroke => path_of(stroke))
+  upper.all(
+    stroke => path_of(stroke).all(point => lines.any(line => point.distance_from(line) < 1.5))
+  )
+}
+
+// Diagrams whose lines have the same lengths are often one picture, or turned or mirrored copies.
+test "among lookalikes, a diagram is secret just if it shows the same shapes in the same places" {
+  set_time_limit(2m)
+  var lookalikes = Map<List<Int>, List<Candidate>>(), same = 0, different = 0
+  for candidate in 0..1500 {
+    shown = invent(:imp, candidate)
+    lengths = shown.map(stroke => length_of(path_of(stroke)).round().to_int_clamped()).sorted()
+    edit earlier = lookalikes.get_or_insert(lengths, [])
+    for sitter in earlier {
+      due = invent(:imp, sitter)
+      is_same = lies_on(shown, due) and lies_on(due, shown)
+      expect Sitting(sitter, true).keeps_secret(candidate, :imp) == is_same
+      if is_same { same += 1 } else { different += 1 }
+    }
+
+    earlier.push(candidate)
+  }
+
+  expect same >= 5 and different >= 100
 }
 
 test "a sitting reads back exactly as it was saved" (sitting: Sitting) {
