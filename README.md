@@ -34,6 +34,7 @@ There are six papers, of three to eight shapes. The browser keeps your best grad
 - **Abandoning** asks first, gives no degree, and leaves the yearbook and the latest transcript alone.
 - **Tabs.** Every tab that's in the finals follows the one sitting, and the first Summon of a paper counts. A stroke in one tab ends a look that's still going on in another.
 - **Secrets.** Practice never shows a diagram that the open sitting hasn't marked, even if another candidate happens to have the same one. It calls another candidate and says why, and does so at once in a tab that was already on that diagram, whose drawing is lost. An earlier transcript won't reopen such a paper either.
+- **The same diagram** means the same shapes in the same places, to within a thousandth of the slate, which is less than a pixel. One that's turned, mirrored or merely has the same links is another diagram. No candidate's diagram may ever change, since links have been shared.
 - **Saving.** A look or a hand-in that the browser can't save is refused, since a reload would give it back. A saved sitting that can't be read is dropped.
 
 The sixth Summon ends the sitting. Its marks are added up, and it gets the best class that fits, without rounding.
@@ -78,7 +79,7 @@ Three gaps apply to every rule below.
 | The player can see how a stroke was recognized, and redo it. | Each stroke has one reading. The kind that it gives comes from that stroke alone, and is the kind that's marked (wording.stet, shape.stet). A redo replaces the chosen stroke and no other, even on a full slate (chalkwork.stet). | A reading's letter and links, and the colors and labels on the slate. That a row's buttons act on that row's stroke, and Undo. |
 | Amend starts from exactly the strokes that were handed in, and the result is marked as if it were drawn in one go. | A slate that's started from some strokes has just those, in the same order (chalkwork.stet). Marks, mistakes and deformities follow from the diagram and the strokes alone (drawing.stet, verdict.stet). | That the page starts from the strokes that were handed in, that Undo stops there, and that the report reads the same. That Amend is offered just for a mistake, never in a sitting, and changes no transcript. |
 | In a sitting, there's one look at each diagram before it's marked, and one hand-in. | A sitting grants a look or a hand-in just when that paper is due one, and nothing gives a look back or changes what was handed in (sitting.stet). | That this holds through reloads, pauses, links, two tabs and full storage, and that no sitting begins over an open one. |
-| Practice never shows a diagram that the open sitting hasn't marked. | Such a diagram counts as secret, and so does another candidate's that has exactly the same strokes in the same order (sitting.stet). That leaves out one which only looks the same, and practice does show those (bug 1 in REVIEWS.md). | That practice and old transcripts put a secret diagram away. |
+| Practice never shows a diagram that the open sitting hasn't marked. | Such a diagram counts as secret, and so does another candidate's whose strokes go through the same points, in any order and from either end. A paper that has been marked never does (sitting.stet). | That one which is less than a pixel out counts too, and that a different picture doesn't. That practice and old transcripts put a secret diagram away. |
 | A degree follows from just the six results on the transcript. | Its marks are the sums of the six rows, and its class is the one in the table above (degree.stet, transcript.stet). | What the transcript says that the next class up required. |
 | The best degree never gets worse. | A new degree replaces the best just when it's official and better: a higher class, or the same class and a higher share of the marks (degree.stet). | That the sixth Summon updates the best degree, and that a link's sitting is unofficial. |
 | A drawing is marked the same in the finals as in practice, and whenever it's reopened. | A sitting keeps just the strokes that it's handed, and saving and loading don't change them (sitting.stet). Each row of a transcript has the marks and deformities of that paper's strokes against that paper's diagram (transcript.stet). | That the report reads the same each time. |

@@ -8,7 +8,7 @@ import ./relation { Meeting }
 import ./shape { Kind, Shape, outline_steps }
 import ./sketch { frame_of }
 import ./stencil { Curl, stroke_along }
-import ./stroke { Stroke, slate_size }
+import ./stroke { Spot, Stroke, slate_size, steps_per_unit }
 
 const middle = Point(500.0, 500.0)
 
@@ -23,6 +23,21 @@ pub fn invent(paper: Paper, candidate: Candidate) -> List<Stroke> {
   loop {
     if try_layout(paper.shape_count, edit rng) is some(shapes) { return centered(shapes) }
   }
+}
+
+// Whether two diagrams show the same shapes in the same places. Their shapes come from stencils, so
+// the same shape has the same spots, though not always in the same order.
+pub fn is_same_picture(first: [Stroke], second: [Stroke]) -> Bool {
+  covers(first, second) and covers(second, first)
+}
+
+fn covers(upper: [Stroke], lower: [Stroke]) -> Bool {
+  lower.all(hidden => upper.any(stroke => hidden.all(spot => passes_through(stroke, spot))))
+}
+
+// This allows a unit each way, which is less than a pixel on the largest slate.
+fn passes_through(stroke: [Spot], spot: Spot) -> Bool {
+  stroke.any(near => max((near.x - spot.x).abs(), (near.y - spot.y).abs()) <= steps_per_unit)
 }
 
 // Gives up if the first shapes have left no room for the rest.

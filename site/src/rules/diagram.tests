@@ -1,6 +1,7 @@
 import ./figure { Figure }
 import ./geometry { in_even_steps, length_of, path_of }
 import ./sketch { Sketch }
+import ./stroke { grid_size }
 
 // The length of one stroke whose chalk lies on top of the other's.
 fn length_hidden(stroke: Stroke, other: Stroke) -> F64 {
@@ -47,4 +48,21 @@ test "a candidate always gets the same diagram, and the next one gets another" {
 test "a bar isn't laid along a hook's shank, where they'd look like one long hook" {
   [_, one, other] = invent(:imp, 41) else panic("this paper has a ring and two lines")
   expect length_hidden(one, other) < 30.0
+}
+
+// The first two are a rounding apart, the next two half a unit, and the last two four units.
+test "diagrams are the same picture only if no screen could tell them apart" {
+  expect is_same_picture(invent(:imp, 3881), invent(:imp, 12343))
+  expect is_same_picture(invent(:imp, 16431), invent(:imp, 80381))
+  expect not is_same_picture(invent(:imp, 21), invent(:imp, 69911))
+}
+
+test "a turned or mirrored diagram is another picture, and so is part of one" {
+  shown = invent(:imp, 1)
+  turned: List<Stroke> =
+    shown.map(stroke => stroke.map(spot => Spot { x: grid_size - spot.y, y: spot.x }))
+  mirrored: List<Stroke> =
+    shown.map(stroke => stroke.map(spot => Spot { x: grid_size - spot.x, y: spot.y }))
+  expect not is_same_picture(shown, turned) and not is_same_picture(shown, mirrored)
+  expect not is_same_picture(shown, shown[1..]) and not is_same_picture(shown[1..], shown)
 }

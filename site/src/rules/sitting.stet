@@ -1,7 +1,7 @@
 // One candidate's way through the six papers. It only ever moves forward.
 import json { Json }
 import ./chalkwork { Script }
-import ./diagram { invent }
+import ./diagram { invent, is_same_picture }
 import ./paper { Candidate, Paper }
 import ./stroke { Stroke }
 import ./transcript { Transcript, paper_count }
@@ -91,16 +91,17 @@ pub fn Sitting.advance(edit self, candidate: Candidate, paper: Paper, step: Step
 }
 
 // Whether this diagram is one that the sitting has yet to mark. Two candidates can have the same
-// one, such as 811 and 1245 on the first paper.
+// one, such as 1 and 65841 on the first paper.
 pub fn Sitting.keeps_secret(self, candidate: Candidate, paper: Paper) -> Bool {
-  claim result == (not @has_marked(paper) and invent(paper, candidate) == invent(paper, @candidate))
-
-  // A player can't see which stroke came first, or from which end it was drawn.
   spec shown = invent(paper, candidate)
   spec due = invent(paper, @candidate)
+  claim result == (not @has_marked(paper) and is_same_picture(shown, due))
+
+  // A player can't see which stroke came first, or from which end it was drawn.
   claim if not @has_marked(paper) and retraces(shown, due) and retraces(due, shown) { result }
 
-  Int(paper) >= @scripts.size and invent(paper, candidate) == invent(paper, @candidate)
+  Int(paper) >= @scripts.size
+    and is_same_picture(invent(paper, candidate), invent(paper, @candidate))
 }
 
 pub fn Sitting.transcript(self) -> Transcript? {

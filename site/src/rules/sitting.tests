@@ -68,7 +68,7 @@ fn lies_on(upper: [Stroke], lower: [Stroke]) -> Bool {
 test "among lookalikes, a diagram is secret just if it shows the same shapes in the same places" {
   set_time_limit(2m)
   var lookalikes = Map<List<Int>, List<Candidate>>(), same = 0, different = 0
-  for candidate in 0..1500 {
+  for candidate in 0..2500 {
     shown = invent(:imp, candidate)
     lengths = shown.map(stroke => length_of(path_of(stroke)).round().to_int_clamped()).sorted()
     edit earlier = lookalikes.get_or_insert(lengths, [])
