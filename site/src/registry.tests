@@ -17,6 +17,26 @@ fn miss(tab: BrowserTab, saved: Sitting) {
   tab.store(:local, "sitting", json.encode(saved), is_heard: false)
 }
 
+// Chromium gives a site this many characters, counting the keys.
+const quota = 5 * 1024 * 1024
+
+fn leave_room(tab: BrowserTab, room: Int) {
+  tab.store(:local, "filler", "")
+  used = tab.stored_keys(:local).sum(key => key.size + (tab.stored(:local, key)?.size else 0))
+  tab.store(:local, "filler", "x".repeat(quota - used - room))
+}
+
+fn make_room(tab: BrowserTab) { tab.store(:local, "filler", none) }
+
+// What a later visit finds: the latest transcript's degree, and the best one.
+fn records(tab: BrowserTab) -> (Text?, Text?) {
+  tab.visit("/")
+  if tab.is_visible("Latest transcript") { tab.click("Latest transcript") }
+  (tab.texts(css(".award")).first(), best_degree(tab))
+}
+
+const first_with_58: (Text?, Text?) = ("58 of 64 marks First", "Best degree: First, 58 of 64")
+
 test "two tabs share one look and one hand-in, and both go on" {
   set_time_limit(2m)
   (first, second) = (open_finals(), open_page("/?sitting=latest"))
@@ -176,4 +196,16 @@ test "a second tab catches up with the sixth Summon, and graduates too" {
   second.click("On to graduation")
   expect second.texts(css(".award")) == ["58 of 64 marks First"] and portraits(second).size == 1
   expect best_degree(second) == "Best degree: First, 58 of 64"
+}
+
+test "with 2,000 characters free, the sixth Summon waits until there's room for its transcript" {
+  set_time_limit(2m)
+  tab = open_finals(sitting: nearly_over([1, 1, 1, 1, 1, 1]))
+  leave_room(tab, 2000)
+  tab.click("Summon")
+  expect readings(tab).size == 9 and tab.has_text(role(:alert), "won’t save")
+  expect best_degree(tab) is none and portraits(tab) == []
+  make_room(tab)
+  summon(tab)
+  expect not tab.is_visible(role(:alert)) and records(tab) == first_with_58
 }
