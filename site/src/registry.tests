@@ -4,6 +4,7 @@ import ./player {
   best_degree, draw, has_chalk, open_finals, open_page, portraits, readings, rough_bar, rough_hook,
   rough_ring, standing, summon, take_a_look,
 }
+import ./rules/hands { bar }
 import ./rules/sitting { nearly_over, sitting_after }
 import ./rules/stroke { Spot, Stroke }
 import ./rules/transcript { copies }
@@ -208,4 +209,46 @@ test "with 2,000 characters free, the sixth Summon waits until there's room for 
   make_room(tab)
   summon(tab)
   expect not tab.is_visible(role(:alert)) and records(tab) == first_with_58
+}
+
+// The room grows in small steps, so that each thing to be saved is in turn the one that won't fit.
+test "however much room there is, the sixth Summon keeps all of its records or changes nothing" {
+  set_time_limit(4m)
+  tab = open_finals(sitting: nearly_over([1, 1, 1, 1, 1, 0]))
+  earlier =
+    json.encode(Transcript { candidate: 1, is_official: true, scripts: copies([1, 2, 1, 1, 1, 1]) })
+  has_earlier = each(false, true)
+  if has_earlier {
+    tab.store(:local, "transcript", earlier)
+    tab.store(:local, "best-degree", second_with_57)
+  }
+
+  // This stroke can't be saved, so the sitting has to grow when it's handed in.
+  leave_room(tab, 0)
+  draw(tab, [bar(60, 15, 60, 75)])
+
+  keys = ["sitting", "transcript", "best-degree", "yearbook"]
+  before = keys.map(key => tab.stored(:local, key))
+  least = if has_earlier { 0 } else { earlier.size - 100 }
+  for room in least..least + 400 by 20 {
+    leave_room(tab, room)
+    tab.click("Summon")
+    if not tab.is_visible("Summon") { break }
+    expect tab.has_text(role(:alert), "won’t save")
+    expect keys.map(key => tab.stored(:local, key)) == before
+  }
+
+  expect records(tab) == first_with_58
+}
+
+test "a finished sitting that was saved without its transcript has one, and keeps it" {
+  set_time_limit(2m)
+  tab = open_page("/", sitting: sitting_after(copies([1, 1, 1, 1, 1, 1])))
+  leave_room(tab, 2000)
+  expect records(tab).0 == first_with_58.0
+  tab.click("Sit the finals")
+  expect standing(tab) == "" and tab.has_text(role(:alert), "won’t save")
+  make_room(tab)
+  tab.click("Sit the finals")
+  expect standing(tab) == "Paper 1 of 6: Imp, No marks yet" and records(tab) == first_with_58
 }
