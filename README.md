@@ -35,7 +35,7 @@ There are six papers, of three to eight shapes. The browser keeps your best grad
 - **Tabs.** Every tab that's in the finals follows the one sitting, and the first Summon of a paper counts. A stroke in one tab ends a look that's still going on in another.
 - **Secrets.** Practice never shows a diagram that the open sitting hasn't marked, even if another candidate happens to have the same one. It calls another candidate and says why, and does so at once in a tab that was already on that diagram, whose drawing is lost. An earlier transcript won't reopen such a paper either.
 - **The same diagram** means the same shapes in the same places, to within a thousandth of the slate, which is less than a pixel. One that's turned, mirrored or merely has the same links is another diagram. No candidate's diagram may ever change, since links have been shared.
-- **Saving.** A look or a hand-in that the browser can't save is refused, since a reload would give it back. A saved sitting that can't be read is dropped.
+- **Saving.** A look or a hand-in that the browser can't save is refused, since a reload would give it back. The sixth Summon counts only if its transcript and any new best degree are saved too, and otherwise it's refused, and isn't used up. A finished sitting that was saved without its transcript shows it all the same, and no other begins until there's room to keep that. A saved sitting that can't be read is dropped.
 
 The sixth Summon ends the sitting. Its marks are added up, and it gets the best class that fits, without rounding.
 
@@ -81,6 +81,7 @@ Three gaps apply to every rule below.
 | In a sitting, there's one look at each diagram before it's marked, and one hand-in. | A sitting grants a look or a hand-in just when that paper is due one, and nothing gives a look back or changes what was handed in (sitting.stet). | That this holds through reloads, pauses, links, two tabs and full storage, and that no sitting begins over an open one. |
 | Practice never shows a diagram that the open sitting hasn't marked. | Such a diagram counts as secret, and so does another candidate's whose strokes go through the same points, in any order and from either end. A paper that has been marked never does (sitting.stet). | That one which is less than a pixel out counts too, and that a different picture doesn't. That practice and old transcripts put a secret diagram away. |
 | A degree follows from just the six results on the transcript. | Its marks are the sums of the six rows, and its class is the one in the table above (degree.stet, transcript.stet). | What the transcript says that the next class up required. |
+| A sitting that has graduated has its transcript on later visits. | A sitting has a transcript just when its sixth paper has been handed in (sitting.stet). | That the sitting, its transcript and the best degree are saved together or not at all, however little room there is. |
 | The best degree never gets worse. | A new degree replaces the best just when it's official and better: a higher class, or the same class and a higher share of the marks (degree.stet). | That the sixth Summon updates the best degree, and that a link's sitting is unofficial. |
 | A drawing is marked the same in the finals as in practice, and whenever it's reopened. | A sitting keeps just the strokes that it's handed, and saving and loading don't change them (sitting.stet). Each row of a transcript has the marks and deformities of that paper's strokes against that paper's diagram (transcript.stet). | That the report reads the same each time. |
 
