@@ -51,6 +51,19 @@ test "a link to another sitting asks first" {
   expect speaker(tab) == "Bifrons the Punctual"
 }
 
+test "a challenge is taken up even if its address also names a secret diagram" {
+  set_time_limit(2m)
+  tab = open_page("/?finals=7")
+  tab.visit("/?finals=7&paper=imp&candidate=7")
+  expect standing(tab) == "Paper 1 of 6: Imp, No marks yet" and tab.is_visible("Show the diagram")
+  sitter = speaker(tab)
+  tab.visit("/?finals=8&paper=imp&candidate=7")
+  expect tab.has_text(css("dialog"), "Abandon {sitter}’s finals?")
+  tab.click("Keep them")
+  expect tab.is_visible("Resume the finals") and speaker(tab) != sitter
+  expect tab.stored(:local, "sitting") == json.encode(Sitting(7, false))
+}
+
 test "a link to no candidate opens practice, and keeps the sitting" {
   set_time_limit(2m)
   tab = open_after_imp("/?finals={each("100000", "x", "-1", "")}")
