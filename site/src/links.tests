@@ -5,7 +5,7 @@ import ./player {
   draw, has_chalk, open_exam, open_page, portraits, rough_bar, standing, summon, take_a_look,
 }
 import ./rules/sitting { Sitting, sitting_after }
-import ./rules/transcript { copies }
+import ./rules/transcript { Transcript, copies }
 
 with test_tabs
 
@@ -62,6 +62,34 @@ test "a challenge is taken up even if its address also names a secret diagram" {
   tab.click("Keep them")
   expect tab.is_visible("Resume the finals") and speaker(tab) != sitter
   expect tab.stored(:local, "sitting") == json.encode(Sitting(7, false))
+}
+
+// Where the player has ended up, and what they've been asked or told.
+fn arrival_at(tab: BrowserTab, address: Str) -> (Text, List<Text>) {
+  tab.visit(address)
+  (standing(tab), tab.texts(css(".finals button, .award, dialog, .toast")))
+}
+
+test "a link to the finals or a transcript does the same, whatever practice its address names" {
+  set_time_limit(4m)
+  link = each("finals=1", "finals=2", "sitting=latest", "transcript=latest")
+  tab = open_page("/", sitting: Sitting(1, true))
+  earlier = Transcript { candidate: 1, is_official: true, scripts: copies([0, 0, 0, 0, 0, 0]) }
+  tab.store(:local, "transcript", json.encode(earlier))
+  expected = arrival_at(tab, "/?{link}")
+  expect expected != arrival_at(tab, "/")
+  for practice in [
+    "candidate=1", "paper=duke&candidate=1", "paper=imp&candidate=65841", "paper=imp&candidate=2",
+    "paper=x&candidate=x",
+  ] {
+    expect arrival_at(tab, "/?{link}&{practice}") == expected
+    expect arrival_at(tab, "/?{practice}&{link}") == expected
+  }
+}
+
+test "a challenge comes before a link to the sitting or a transcript" {
+  tab = open_after_imp("/?sitting=latest&transcript=latest&finals=2")
+  expect tab.has_text(css("dialog"), "Abandon Agatha Gloomwick’s finals?")
 }
 
 test "a link to no candidate opens practice, and keeps the sitting" {
