@@ -48,7 +48,7 @@ The sixth Summon ends the sitting. Its marks are added up, and it gets the best 
 Anything less is No degree. At graduation the demon makes a speech, in a mortarboard if it has a degree. Each row of the transcript reopens its paper, and the latest transcript is kept for later visits.
 
 - **The best degree** shows by the finals button. The higher class wins, then the higher share of marks, and a tie keeps the earlier. No degree is never kept as the best.
-- **A challenge link,** `?finals=N`, begins an unofficial sitting for candidate N, which never changes the best degree. If N's sitting is open, it's resumed as it is. If another is, the page asks before abandoning that, and declining leaves it paused. An N that's no candidate opens practice. The page then changes its address, so a reload never starts a sitting.
+- **A challenge link,** `?finals=N`, begins an unofficial sitting for candidate N, which never changes the best degree. If N's sitting is open, it's resumed as it is. If another is, the page asks before abandoning that, and declining leaves it paused. That's so whatever else is in the address. An N that's no candidate opens practice. The page then changes its address, so a reload never starts a sitting.
 
 ## How it's marked
 

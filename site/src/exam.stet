@@ -18,6 +18,9 @@ import ./sound
 // A review is one of a transcript's papers, reopened.
 pub type Room = practice | finals | graduation(Transcript) | review(Transcript)
 
+// What an address leads to. It's only ever one thing, whatever else the address has in it.
+pub type Link = challenge(Candidate) | sitting | transcript | practice(Candidate)
+
 pub type Phase = waiting | studying | drawing | summoned
 
 const tick = 100ms
@@ -26,10 +29,13 @@ const time_to_arrive = 1400ms
 live saved = storage.slot("yearbook", Yearbook {})
 var yearbook_before = Yearbook {}
 
+// This is read before any task can change the address.
+pub var link = read_link()
+
 pub var paper =
   Paper.from_name(router.query("paper") else "") else @saved.value.first_paper_to_pass()
 
-pub var candidate = linked_candidate("candidate") else any_candidate()
+pub var candidate = if @link is :practice(linked) { linked } else { any_candidate() }
 pub var room = Room.practice
 pub var phase = Phase.waiting
 pub var time_left = 0s
@@ -84,7 +90,17 @@ tested claim (@verdict is not none) == (@phase == :summoned)
 tested claim @phase == :drawing or (chalking.gesture is none and chalking.redoing is none)
 tested claim not @is_secret
 
-pub fn linked_candidate(parameter: Str) -> Candidate? {
+fn read_link() -> Link {
+  if linked_candidate("finals") is some(candidate) { return :challenge(candidate) }
+  if router.query("sitting") is not none and registry.sitting is not none { return :sitting }
+  if router.query("transcript") is not none and registry.latest_transcript is not none {
+    return :transcript
+  }
+
+  :practice(linked_candidate("candidate") else any_candidate())
+}
+
+fn linked_candidate(parameter: Str) -> Candidate? {
   Candidate.of(try (try router.query(parameter)).to_int())
 }
 

@@ -17,12 +17,11 @@ tested claim exam.room != :finals
   or (registry.sitting is some(sitting) and is_laid_out(sitting))
 
 task follow_the_address {
-  if exam.linked_candidate("finals") is some(candidate) {
-    await take_up_challenge(candidate)
-  } else if router.query("sitting") is not none {
-    return_to_sitting()
-  } else if router.query("transcript") is not none {
-    show_transcript(registry.latest_transcript else return)
+  match exam.link {
+    :challenge(candidate) => await take_up_challenge(candidate)
+    :sitting => return_to_sitting()
+    :transcript => show_transcript(registry.latest_transcript else return)
+    :practice(_) => {}
   }
 }
 
