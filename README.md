@@ -21,7 +21,7 @@ There are six papers, of three to eight shapes. The browser keeps your best grad
 - That's practice, where a second try or an amended drawing counts like a first, even after you've studied the original. Each gets its own portrait, and can raise the paper's best grade.
 - A practice drawing isn't kept across a reload. The browser asks before it's lost, though a phone may not.
 - The page fits any window whose sides are both 320 pixels or more. The whole diagram and the count of seconds are in view when a look begins, the whole slate is for drawing, even after the phone is turned, and the whole demon is when it arrives. The buttons and the report may have to be scrolled to.
-- Everything within the slate's frame takes chalk. A toast is hidden during a look, and lets chalk through, except at its ×.
+- Everything within the slate's frame takes chalk. A toast or a notice is hidden during a look, and lets chalk through, except at the button that dismisses it.
 - Everything can be done by keyboard except drawing, which needs a pointer.
 - From the ninth deformity on the flanks, or the tenth on the head, they grow behind the others, and a number may lie on a neighbor.
 

@@ -86,10 +86,10 @@ h1 {
   scroll-margin-top: min(200px, var(--tallest) + 12px - var(--chamber-height));
 }
 
-/* In a small window a toast lies over the slate, where it mustn't hide the diagram or take chalk. */
-.hall:has([data-phase="studying"]) .toasts { visibility: hidden }
-.hall:has([data-phase="drawing"]) :is(.toasts, .toast) { pointer-events: none }
-.toast button { pointer-events: auto }
+/* In a small window a message lies over the slate, where it mustn't hide the diagram or take chalk. */
+body:has([data-phase="studying"]) :is(.toasts, #notices) { visibility: hidden }
+body:has([data-phase="drawing"]) :is(.toasts, .toast, #notices) { pointer-events: none }
+:is(.toasts, #notices) button { pointer-events: auto }
 
 .controls {
   grid-area: controls;

@@ -132,6 +132,24 @@ test "a toast hides none of the diagram, and doesn't keep the chalk from the sla
   expect readings(tab) == ["Bar A stands alone"]
 }
 
+test "nor does the notice that the yearbook couldn't be saved" {
+  set_time_limit(2m)
+  tab = open_in((568, 320))
+  tab.set_storage_full(true)
+  take_a_look(tab)
+  draw_about(tab, Point(100, 100), [bar])
+  summon(tab)
+  notice = css("#notices")
+  expect tab.has_text(notice, "couldn't be saved")
+  tab.click("Try again")
+  expect not tab.is_visible(notice)
+  tab.click("I have it")
+  (over, under) = (tab.bounding_box(notice), tab.bounding_box(frame))
+  expect over.overlaps(under)
+  draw_about(tab, Point(70, over.y - under.y + 15.0), [bar])
+  expect readings(tab) == ["Bar A stands alone"]
+}
+
 test "after a phone is turned, chalk lands under the pointer from corner to corner" {
   set_time_limit(4m)
   (long, short) = each((568, 320), (844, 390), (1024, 768))
