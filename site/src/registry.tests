@@ -252,3 +252,15 @@ test "a finished sitting that was saved without its transcript has one, and keep
   tab.click("Sit the finals")
   expect standing(tab) == "Paper 1 of 6: Imp, No marks yet" and records(tab) == first_with_58
 }
+
+test "a tab that had no room to begin the finals still puts another tab's diagram away" {
+  set_time_limit(3m)
+  tab = open_page("/?paper=imp&candidate=1")
+  leave_room(tab, each(0, 30))
+  tab.click("Sit the finals")
+  expect tab.has_text(role(:alert), "won’t save")
+  make_room(tab)
+  _ = open_page("/?finals=1")
+  tab.click("Show the diagram")
+  expect tab.address() != "/?paper=imp&candidate=1" and tab.is_visible("Resume the finals")
+}
