@@ -6,11 +6,12 @@ import ./rules/paper { Candidate, Paper }
 import ./rules/sitting { Sitting, Step }
 import ./rules/transcript { Results, Transcript }
 
+const sitting_key = "sitting"
 const transcript_key = "transcript"
 const best_key = "best-degree"
 
 // Each has its own slot, so that one which can't be read takes nothing else with it.
-live saved_sitting = storage.slot<Sitting?>("sitting", none, shows_notice: false)
+live saved_sitting = storage.slot<Sitting?>(sitting_key, none, shows_notice: false)
 live saved_transcript = storage.slot<Transcript?>(transcript_key, none)
 live saved_best = storage.slot<Degree?>(best_key, none)
 
@@ -39,6 +40,11 @@ pub fn begin(candidate: Candidate, is_official: Bool) {
   catch_up()
   if @sitting?.transcript() is some(last) and last != @saved_transcript.value {
     if not confer(last, () => true) { return }
+  }
+
+  // A slot with no room to take a change back would stop hearing of other tabs' sittings.
+  if Storage.get(:local, sitting_key) is none and not save_with(sitting_key, "null", () => true) {
+    return
   }
 
   _ = change_sitting(kept => {
