@@ -87,8 +87,8 @@ h1 {
 }
 
 /* In a small window a message lies over the slate, where it mustn't hide the diagram or take chalk. */
-body:has([data-phase="studying"]) :is(.toasts, #notices) { visibility: hidden }
-body:has([data-phase="drawing"]) :is(.toasts, .toast, #notices) { pointer-events: none }
+.is-studying .toasts, .is-studying ~ #notices { visibility: hidden }
+.is-drawing :is(.toasts, .toast), .is-drawing ~ #notices { pointer-events: none }
 :is(.toasts, #notices) button { pointer-events: auto }
 
 .controls {

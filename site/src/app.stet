@@ -60,7 +60,7 @@ view Page() {
     }
   }
 
-  <div class="hall dark" on.keydown={hear_key(event)}>
+  <div class="hall dark is-{exam.phase.name}" on.keydown={hear_key(event)}>
     <header><h1>"Summoning Circle Exam"</h1><Papers/><SoundSwitch/></header>
     <FinalsBar/>
     if exam.room is :graduation(transcript) {
