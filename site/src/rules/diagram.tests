@@ -66,3 +66,12 @@ test "a turned or mirrored diagram is another picture, and so is part of one" {
   expect not is_same_picture(shown, turned) and not is_same_picture(shown, mirrored)
   expect not is_same_picture(shown, shown[1..]) and not is_same_picture(shown[1..], shown)
 }
+
+test "the diagrams that links have been shared to don't change" {
+  sums = Paper.all.map(
+    paper => List
+      .filled_by(20, n => invent(paper, n * 5003))
+      .sum(strokes => strokes.sum(stroke => stroke.sum(spot => spot.x + 2 * spot.y)))
+  )
+  expect sums == [3500025813, 4891361171, 6170328680, 7474202976, 8647787819, 9727602777]
+}
