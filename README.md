@@ -20,7 +20,7 @@ There are six papers, of three to eight shapes. The browser keeps your best grad
 
 - That's practice, where a second try or an amended drawing counts like a first, even after you've studied the original. Each gets its own portrait, and can raise the paper's best grade.
 - A practice drawing isn't kept across a reload. The browser asks before it's lost, though a phone may not.
-- The page fits any window whose sides are both 320 pixels or more. The whole diagram and the count of seconds are in view when a look begins, the whole slate is for drawing, even after the phone is turned, and the whole demon is when it arrives. The buttons and the report may have to be scrolled to.
+- The page fits any window whose sides are both 320 pixels or more. When a look begins, the whole diagram and the count of seconds are in view. So is the whole slate for drawing, even after the phone is turned, and so is the whole demon when it arrives. The buttons and the report may have to be scrolled to.
 - Everything within the slate's frame takes chalk. A toast or a notice is hidden during a look, and lets chalk through, except at the button that dismisses it.
 - Everything can be done by keyboard except drawing, which needs a pointer.
 - From the ninth deformity on the flanks, or the tenth on the head, they grow behind the others, and a number may lie on a neighbor.
@@ -71,7 +71,7 @@ Three gaps apply to every rule below.
 
 | Rule | Proved | Only tested |
 |-|-|-|
-| Stroke order, overall size and position never affect the grade. | Shuffling any drawing's strokes, moving it, and resizing it by any ratio gives the same marks and mistakes (fairness.stet). That's if no stroke becomes small enough to be taken for a slip, and every point lands exactly on the slate's grid, which is a million steps across. | That a mouse's drawing does land there when it's moved by whole pixels, doubled or tripled. The limit on rounding for other copies, below. That true copies get full marks even if they're shaky, turned or mirrored. |
+| Stroke order, overall size and position never affect the grade. | Shuffling any drawing's strokes, moving it, and resizing it by any ratio gives the same marks and mistakes (fairness.stet). That's if no stroke becomes small enough to be taken for a slip, and every point lands exactly on the slate's grid, which is a million steps across. | That everything within the frame takes chalk under the pointer. That a mouse's drawing does land there when it's moved by whole pixels, doubled or tripled. The limit on rounding for other copies, below. That true copies get full marks even if they're shaky, turned or mirrored. |
 | Each drawn shape matches at most one original shape. | No matching can use a drawn shape twice (matching.stet). Every original shape is either matched with a drawn one that isn't a smudge, or listed as missing (marking.stet). | That a tie goes to the missing shape with more links, and then to the nearer shape. That a copy which lacks one shape has just that mistake. |
 | Stopping the search early never costs a pass. | A drawing that could pass gets the matching that loses the fewest marks, on every paper (marking.stet). | That a Resit gets its best matching too, on the four-shape paper alone. On the last paper, it sometimes doesn't. |
 | Every deformity corresponds to one listed mistake. | Given the matching, every listed mistake is a real difference, and every difference is listed, just once (marking.stet). There's one note for each mistake, with its cost and one deformity (verdict.stet). A demon paints each deformity that it's given once (paint/creature.stet). | Which of the seven deformities a mistake causes, and how each looks. That no number covers another, on the slate or at any site on the demon. |
@@ -93,7 +93,7 @@ These are proved too:
 
 The six `tested claim`s in exam.stet and finals.stet aren't proved, but are checked throughout the page tests. Redo and Rub out check at run time that their stroke exists.
 
-It's only tested that no line of a diagram hides another, and that a missing shape is dotted in as its own kind. Where that's dotted is a best guess, so tracing it may not mend the drawing. How the page sounds isn't tested. Nor is ending a look when the browser puts the page in its Back cache, which was only tried by hand.
+That the slate and the demon fit the window is only tested, at 72 sizes from 320 by 320 up. It's only tested that no line of a diagram hides another, and that a missing shape is dotted in as its own kind. Where that's dotted is a best guess, so tracing it may not mend the drawing. How the page sounds isn't tested. Nor is ending a look when the browser puts the page in its Back cache, which was only tried by hand.
 
 The finals' rules are kept in one browser's storage, so they don't hold against someone who edits or clears it, or opens the link in another browser. That storage has no lock, so two tabs that act within a few milliseconds could both count, and a browser that crashes may forget its last minute.
 

@@ -1,5 +1,7 @@
 # Reviews
 
+Bugs 1 to 3 below have since been fixed, and so have the lost transcript and the horn that was out of view.
+
 ## 2027-01-08, at 2be44e0
 
 Two bugs were found, and neither is in Amend or in the marking.
