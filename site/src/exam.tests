@@ -1,7 +1,7 @@
 import test_tabs { css, role, wait }
 import ./player {
-  drag_through, draw, has_chalk, open_exam, portraits, rough_bar, rough_hook, rough_ring,
-  start_drawing, summon,
+  controls, drag_through, draw, draw_true_copy, has_chalk, open_exam, portraits, rough_bar,
+  rough_hook, rough_ring, speaker, start_drawing, summon,
 }
 import ./rules/geometry { Point }
 import ./rules/hands { bar }
@@ -33,10 +33,27 @@ test "a resit stays on the same paper, with someone new" {
   tab.click("Challenge a friend to this diagram")
   expect tab.copied() is some(link) and link.ends_with("/?paper=imp&candidate=1")
   tab.click("Next candidate")
-  speaker = tab.texts(css(".speech strong"))
-  expect tab.is_visible("Paper 1: Imp") and speaker != ["Agatha Gloomwick"]
+  newcomer = speaker(tab)
+  expect tab.is_visible("Paper 1: Imp") and newcomer != "Agatha Gloomwick"
   tab.reload()
-  expect tab.texts(css(".speech strong")) == speaker
+  expect speaker(tab) == newcomer
+}
+
+test "the last paper leads to another candidate, and the page opens there once all are passed" {
+  set_time_limit(2m)
+  tab = start_drawing(paper: :archdemon)
+  draw_true_copy(tab, :archdemon)
+  summon(tab)
+  expect tab.texts(css(".result")) == ["Distinction 16 of 16 marks 12 needed to pass"]
+  expect controls(tab)
+    == ["Original", "Try again", "Next candidate", "Challenge a friend to this diagram"]
+  tab.click("Next candidate")
+  expect tab.is_visible("Paper 6: Archdemon") and speaker(tab) != "Agatha Gloomwick"
+  tab.visit("/")
+  expect tab.is_visible("Paper 1: Imp")
+  tab.store(:local, "yearbook", `{"passes":["imp","gremlin","fiend","horror","duke","archdemon"]}`)
+  tab.visit("/")
+  expect tab.is_visible("Paper 6: Archdemon")
 }
 
 test "the same movements of the mouse get the same grade, wherever they're made" {

@@ -2,7 +2,8 @@
 import json
 import test_tabs { BrowserTab, css }
 import ./player {
-  draw, has_chalk, open_exam, open_page, portraits, rough_bar, standing, summon, take_a_look,
+  draw, has_chalk, open_exam, open_page, portraits, rough_bar, speaker, standing, store_transcript,
+  summon, take_a_look, toasts,
 }
 import ./rules/sitting { Sitting, sitting_after }
 import ./rules/transcript { Transcript, copies }
@@ -17,10 +18,44 @@ fn open_after_imp(address: Str) -> BrowserTab {
   open_page(address, sitting: sitting)
 }
 
-fn speaker(tab: BrowserTab) -> Text { tab.texts(css(".speech strong")).join("") }
-
 fn says_why(tab: BrowserTab) -> Bool {
   tab.texts(css(".toast")).any(text => text.contains("still to be marked in your finals"))
+}
+
+test "a practice link opens the paper and the candidate that it names, if there are such" {
+  tab = open_page("/?paper=fiend")
+  expect tab.is_visible("Paper 3: Fiend")
+  tab.visit("/?paper=nonsense&candidate=1")
+  expect tab.is_visible("Paper 1: Imp") and speaker(tab) == "Agatha Gloomwick"
+  tab.visit("/?paper=duke&candidate=99999")
+  expect tab.is_visible("Paper 5: Duke") and speaker(tab) == "Prudence Dreadful, Jr."
+
+  var speakers = Set<Text>()
+  for _ in 0..3 {
+    tab.visit("/?paper=duke&candidate=100000")
+    expect tab.is_visible("Paper 5: Duke") and toasts(tab) == []
+    speakers.add(speaker(tab))
+  }
+
+  expect speakers.size > 1
+}
+
+test "a link to the sitting comes before one to a transcript, and each needs something to show" {
+  tab = open_page("/?transcript=latest")
+  expect tab.is_visible("Paper 1: Imp") and standing(tab) == ""
+  store_transcript(tab, [0, 0, 0, 0, 0, 0])
+  tab.visit("/?sitting=latest&transcript=latest")
+  expect tab.texts(css(".award")) == ["64 of 64 marks First"]
+  tab.visit("/?finals=2")
+  tab.visit("/?transcript=latest&sitting=latest")
+  expect standing(tab) == "Paper 1 of 6: Imp, No marks yet"
+  expect speaker(tab) == "Bifrons the Punctual" and tab.address() == "/?sitting=latest"
+}
+
+test "a challenge that's declined opens practice at the paper that its address names" {
+  tab = open_after_imp("/?finals=2&paper=duke&candidate=3")
+  tab.click("Keep them")
+  expect tab.is_visible("Paper 5: Duke") and tab.address().starts_with("/?paper=duke&candidate=")
 }
 
 test "a link begins an unofficial sitting, and following it again gives no second look" {

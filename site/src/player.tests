@@ -6,6 +6,7 @@ import ./rules/hands { bar, octagon, through }
 import ./rules/paper { Candidate, Paper }
 import ./rules/sitting { Sitting }
 import ./rules/stroke { Stroke }
+import ./rules/transcript { Transcript, copies, copy_of }
 
 pub const slate = css("#slate")
 
@@ -42,6 +43,11 @@ pub fn draw(tab: BrowserTab, strokes: [Stroke]) {
   }
 }
 
+// Every move of the pointer takes time, so this leaves out three points in four.
+pub fn draw_true_copy(tab: BrowserTab, paper: Paper) {
+  draw(tab, copy_of(paper).map(stroke => List.filled_by(11, i => stroke[i * 4])))
+}
+
 pub fn drag_through(tab: BrowserTab, pixels: [Point]) {
   for i, pixel in pixels {
     tab.point_at(slate, pixel.x, pixel.y)
@@ -59,6 +65,14 @@ pub fn summon(tab: BrowserTab) {
 pub fn portraits(tab: BrowserTab) -> List<Text> { tab.texts(css(".yearbook li")) }
 pub fn readings(tab: BrowserTab) -> List<Text> { tab.texts(css(".readings p")) }
 
+pub fn speaker(tab: BrowserTab) -> Text { tab.texts(css(".speech strong")).join(", ") }
+pub fn controls(tab: BrowserTab) -> List<Text> { tab.texts(css(".controls button")) }
+
+// This leaves out the button that dismisses each.
+pub fn toasts(tab: BrowserTab) -> List<Text> {
+  tab.texts(css(".toast")).map(text => text.replace(" ×", ""))
+}
+
 pub fn best_degree(tab: BrowserTab) -> Text? { tab.texts(css(".best")).first() }
 
 // Which paper of the finals this is, and the marks so far.
@@ -72,6 +86,12 @@ pub fn open_page(address: Str, sitting: Sitting? = none) -> BrowserTab {
   if sitting is some(saved) { tab.store(:local, "sitting", json.encode(saved)) }
   tab.visit(address)
   tab
+}
+
+// This is candidate 1's, and each paper has this many strays.
+pub fn store_transcript(tab: BrowserTab, extras: [Int]) {
+  transcript = Transcript { candidate: 1, is_official: true, scripts: copies(extras) }
+  tab.store(:local, "transcript", json.encode(transcript))
 }
 
 pub fn open_finals(sitting: Sitting = Sitting(1, true)) -> BrowserTab {

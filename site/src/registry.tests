@@ -1,8 +1,8 @@
 import json
 import test_tabs { BrowserTab, css, role, wait }
 import ./player {
-  best_degree, draw, has_chalk, open_finals, open_page, portraits, readings, rough_bar, rough_hook,
-  rough_ring, standing, summon, take_a_look,
+  best_degree, controls, draw, has_chalk, open_finals, open_page, portraits, readings, rough_bar,
+  rough_hook, rough_ring, standing, summon, take_a_look, toasts,
 }
 import ./rules/hands { bar }
 import ./rules/sitting { nearly_over, sitting_after }
@@ -104,6 +104,41 @@ test "abandoning spares a sitting that another tab began during the question" {
   expect tab.is_visible("Bifrons the Punctual") and tab.is_visible("Abandon the finals")
 }
 
+test "abandoning in one tab sends both to practice, and the other asks nothing" {
+  set_time_limit(4m)
+  (first, second) = (open_finals(), open_page("/?sitting=latest"))
+  take_a_look(first)
+  draw(first, [rough_bar])
+  expect has_chalk(first, 220, 400)
+  second.click("Abandon the finals")
+  second.click("Abandon them")
+  for tab in [first, second] {
+    expect tab.is_visible("Paper 1: Imp") and tab.is_visible("Sit the finals")
+    expect controls(tab) == ["Show the diagram"]
+    expect toasts(tab) == ["The finals have been abandoned, so this is practice."]
+  }
+
+  expect first.count(css("dialog")) == 0 and first.browser_messages() == []
+  take_a_look(first)
+  expect readings(first) == [] and not has_chalk(first, 220, 400)
+}
+
+test "a challenge that there's no room for opens practice, and a reload doesn't take it up" {
+  set_time_limit(2m)
+  tab = open_page("/")
+  leave_room(tab, 0)
+  tab.visit("/?finals=1")
+  expect tab.is_visible("Paper 1: Imp")
+  expect tab.texts(role(:alert))
+    == ["This browser won’t save the finals, so they have to wait. It may be full."]
+  make_room(tab)
+  tab.reload()
+  expect tab.is_visible("Paper 1: Imp") and tab.is_visible("Sit the finals")
+  expect not tab.is_visible(role(:alert))
+  tab.visit("/?finals=1")
+  expect standing(tab) == "Paper 1 of 6: Imp, No marks yet"
+}
+
 test "a look or a hand-in that can't be saved is refused, and isn't used up" {
   set_time_limit(2m)
   tab = open_finals()
@@ -151,6 +186,32 @@ test "a sitting that can't be read is dropped, and the yearbook and the best deg
   expect standing(tab) == "Paper 1 of 6: Imp, No marks yet"
   expect portraits(tab) == ["Agatha Gloomwick Imp · Pass"]
   expect tab.stored(:local, "best-degree") == second_with_57
+}
+
+test "a sitting that can't be read is set aside, and no other begins until there's room for that" {
+  set_time_limit(2m)
+  tab = open_page("/")
+  unreadable = "?".repeat(1000)
+  tab.store(:local, "sitting", unreadable)
+  leave_room(tab, 500)
+  tab.reload()
+  tab.click("Sit the finals")
+  expect tab.has_text(role(:alert), "won’t save") and tab.stored(:local, "sitting") == unreadable
+  make_room(tab)
+  tab.click("Sit the finals")
+  expect standing(tab) == "Paper 1 of 6: Imp, No marks yet"
+  expect tab.stored(:local, "sitting.unread") == unreadable
+}
+
+test "a transcript that can't be read isn't offered, and the sitting and the best degree are kept" {
+  tab = open_page("/", sitting: sitting_after(copies([0])))
+  tab.store(:local, "best-degree", second_with_57)
+  tab.store(:local, "transcript", "nonsense")
+  tab.visit("/?transcript=latest")
+  expect tab.is_visible("Paper 1: Imp") and best_degree(tab) == "Best degree: Second, 57 of 64"
+  expect not tab.is_visible("Latest transcript")
+  tab.click("Resume the finals")
+  expect standing(tab) == "Paper 1 of 6: Imp, 5 of 5 marks so far"
 }
 
 test "a saved stroke that's only a dot doesn't break the page" {

@@ -1,7 +1,9 @@
 // The slate and the demon in windows of every shape.
 import math { tau }
-import test_tabs { BoundingBox, BrowserTab, css, role }
-import ./player { open_exam, open_page, readings, slate, start_drawing, summon, take_a_look }
+import test_tabs { BoundingBox, BrowserTab, css, role, wait }
+import ./player {
+  has_chalk, open_exam, open_page, readings, slate, start_drawing, summon, take_a_look,
+}
 import ./rules/geometry { Point }
 import ./rules/sitting { Sitting }
 
@@ -80,6 +82,18 @@ test "on a small screen, the finals' one look shows the whole diagram and the co
   tab.click("Show the diagram")
   expect is_in_view(tab.bounding_box(slate), window)
   expect is_in_view(tab.bounding_box(role(:timer)), window)
+}
+
+test "a phone that's turned during the look keeps the diagram and its count in view" {
+  tab = open_page("/?finals=1")
+  tab.resize(390, 844)
+  tab.click("Show the diagram")
+  wait(1s)
+  tab.resize(844, 390)
+  expect tab.texts(role(:timer)) == ["4"] and has_chalk(tab, 880, 480)
+  expect [frame, role(:timer)].all(part => is_in_view(tab.bounding_box(part), (844, 390)))
+  wait(1s)
+  expect tab.texts(role(:timer)) == ["3"]
 }
 
 test "in any window, what takes chalk is a square that fills the frame" {

@@ -2,13 +2,12 @@ import json
 import test_tabs { BrowserTab, css, wait }
 import ../paint/chamber { chamber_height, chamber_width }
 import ../player {
-  best_degree, draw, has_chalk, open_finals, open_page, portraits, readings, rough_hook, summon,
-  take_a_look,
+  best_degree, draw, draw_true_copy, has_chalk, open_finals, open_page, portraits, readings,
+  rough_hook, summon, take_a_look, toasts,
 }
 import ../rules/paper { Paper }
 import ../rules/sitting { Sitting, nearly_over, sitting_after }
-import ../rules/stroke { Stroke }
-import ../rules/transcript { copies, copy_of }
+import ../rules/transcript { copies }
 
 with test_tabs
 
@@ -22,9 +21,6 @@ pub fn open_transcript(extras: [Int]) -> BrowserTab {
 
 pub fn rows(tab: BrowserTab) -> List<Text> { tab.texts(css(".transcript tbody tr")) }
 pub fn award(tab: BrowserTab) -> List<Text> { tab.texts(css(".award > *")) }
-
-// Every move of the pointer takes time, so this leaves out three points in four.
-fn thinned(stroke: Stroke) -> Stroke { List.filled_by(11, i => stroke[i * 4]) }
 
 // Looks for the blue of the board, beside its button.
 fn wears_mortarboard(tab: BrowserTab) -> Bool {
@@ -42,7 +38,7 @@ test "six true copies by link are an unofficial First, which a reload shows agai
   tab = open_page("/?finals=1")
   for paper in Paper.all {
     take_a_look(tab)
-    draw(tab, copy_of(paper).map(thinned))
+    draw_true_copy(tab, paper)
     summon(tab)
     tab.click("On to {paper.next()?.title else "graduation"}")
   }
@@ -167,6 +163,18 @@ test "an old transcript doesn't give away a diagram to a candidate who is sittin
   expect rows(tab).size == 6 and not tab.is_visible("Original")
   tab.click("Reopen Imp")
   expect tab.texts(css(".result")) == ["Distinction 5 of 5 marks 4 needed to pass"]
+}
+
+test "a transcript's tab that missed the start of the sitting doesn't give its diagram away" {
+  set_time_limit(2m)
+  tab = open_transcript([0, 0, 0, 0, 0, 0])
+  button = each("Reopen Duke", "Original")
+  if button == "Original" { tab.click("Reopen Duke") }
+  tab.store(:local, "sitting", json.encode(Sitting(1, false)), is_heard: false)
+  tab.click(button)
+  expect rows(tab).size == 6 and tab.address() == "/?transcript=latest"
+  expect toasts(tab)
+    == ["That diagram is still to be marked in your open finals, so it can’t be reopened yet."]
 }
 
 test "nor to another candidate who has the same picture" {
