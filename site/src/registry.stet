@@ -36,17 +36,6 @@ pub fn catch_up() { @saved_sitting.read_again() }
 
 // Does nothing if a sitting is open.
 pub fn begin(candidate: Candidate, is_official: Bool) {
-  // A finished sitting may be the only copy of its transcript, if an older page saved it.
-  catch_up()
-  if @sitting?.transcript() is some(last) and last != @saved_transcript.value {
-    if not confer(last, () => true) { return }
-  }
-
-  // A slot with no room to take a change back would stop hearing of other tabs' sittings.
-  if Storage.get(:local, sitting_key) is none and not save_with(sitting_key, "null", () => true) {
-    return
-  }
-
   _ = change_sitting(kept => {
     if still_open(kept) is not none { return false }
     kept = Sitting(candidate, is_official)
@@ -63,54 +52,72 @@ pub fn abandon(candidate: Candidate) {
 }
 
 pub fn advance(candidate: Candidate, paper: Paper, step: Step) -> Bool {
-  // The sitting is saved last, so that no tab sees a result that then has to be taken back.
-  if transcript_after(candidate, paper, step) is some(transcript) {
-    confer(transcript, () => take_step(candidate, paper, step))
-  } else {
-    take_step(candidate, paper, step)
-  }
-}
-
-// The transcript that there would be, if this step would end the sitting.
-fn transcript_after(candidate: Candidate, paper: Paper, step: Step) -> Transcript? {
-  if step is not :hand_in(_) { return none }
-  catch_up()
-  var trial = copy try @sitting
-  if trial.advance(candidate, paper, step) { trial.transcript() } else { none }
-}
-
-fn take_step(candidate: Candidate, paper: Paper, step: Step) -> Bool {
   change_sitting(kept => edit kept is some(found) and found.advance(candidate, paper, step))
 }
 
-// Saves the transcript, any new best degree and then the rest, or else none of them.
-fn confer(transcript: Transcript, save_the_rest: fn() -> Bool) -> Bool {
-  degree = Results(transcript).degree
-  @saved_best.read_again()
-  var best = copy @saved_best.value
-  keep_the_best(edit best, degree, transcript.is_official)
-  save_with(
-    transcript_key,
-    json.encode(transcript),
-    () => save_with(best_key, json.encode(best), save_the_rest),
-  )
+// A change counts only once it's saved, or a reload would give a second chance.
+fn change_sitting(make_change: fn(edit Sitting?) -> Bool) -> Bool {
+  catch_up()
+  var changed = copy @sitting
+  is_made = make_change(edit changed)
+  @cannot_save = is_made and not save(changed)
+  is_made and not @cannot_save
 }
 
-// This goes round the slot, which couldn't put back exactly what was there. Only that is sure to
-// fit.
-fn save_with(key: Str, text: Str, save_the_rest: fn() -> Bool) -> Bool {
-  was = Storage.get(:local, key)
-  @cannot_save = not Storage.set(:local, key, text)
-  if @cannot_save { return false }
-  if save_the_rest() { return true }
-  _ = Storage.set(:local, key, was)
+// Saves a sitting and the records that go with it, or else none of them.
+fn save(changed: Sitting?) -> Bool {
+  records = records_for(changed)
+  old_records = records.map(record => read_record(record.name))
+  old_sitting = copy @sitting
+
+  // The sitting is saved last, so that no tab sees a result that then has to be taken back.
+  if records.all(write_record) and write_sitting(changed) { return true }
+
+  // The browser has refused one, so they're all put back as they were, the last first.
+  if @saved_sitting.has_failed { _ = write_sitting(old_sitting) }
+  for record in old_records.reversed() { _ = write_record(record) }
   false
 }
 
-// A change that can't be saved is taken back, or a reload would give a second chance.
-fn change_sitting(make_change: pure fn(edit Sitting?) -> Bool) -> Bool {
-  (was, is_made) = @saved_sitting.change(kept => (copy kept, make_change(edit kept)))
-  @cannot_save = is_made and @saved_sitting.has_failed
-  if @cannot_save { @saved_sitting.change(kept => kept = copy was) }
-  is_made and not @cannot_save
+// What's stored under one key. It's kept as text, since only the very text that was there is sure
+// to fit when it's put back.
+data Record { name: Text, text: Text? }
+
+// What has to be saved before this sitting can be, in order.
+fn records_for(changed: Sitting?) -> List<Record> {
+  var records = List<Record>()
+  if (changed?.transcript() else unsaved_transcript()) is some(transcript) {
+    records.push(Record { name: transcript_key, text: json.encode(transcript) })
+    records.push(Record { name: best_key, text: json.encode(best_after(transcript)) })
+  }
+
+  // Putting back "no sitting" takes room too, and a slot that can't do so stops hearing other tabs.
+  if read_record(sitting_key).text is none {
+    records.push(Record { name: sitting_key, text: "null" })
+  }
+
+  records
+}
+
+// A finished sitting may be the only copy of its transcript, if an older page saved it.
+fn unsaved_transcript() -> Transcript? {
+  transcript = try @sitting?.transcript()
+  if transcript == @saved_transcript.value { none } else { transcript }
+}
+
+fn best_after(transcript: Transcript) -> Degree? {
+  degree = Results(transcript).degree
+  @saved_best.read_again()
+  var best = copy @best_degree
+  keep_the_best(edit best, degree, transcript.is_official)
+  best
+}
+
+fn read_record(name: Str) -> Record { Record { name, text: Storage.get(:local, name) } }
+fn write_record(record: Record) -> Bool { Storage.set(:local, record.name, record.text) }
+
+// Every stroke saves the sitting. If that were a record, its slot would have to parse it each time.
+fn write_sitting(changed: Sitting?) -> Bool {
+  @saved_sitting.change(kept => kept = copy changed)
+  not @saved_sitting.has_failed
 }
