@@ -4,6 +4,7 @@ import storage
 import widgets/dialog
 import widgets/toasts
 import ./chalking
+import ./links
 import ./registry
 import ./rules/chalkwork { Script }
 import ./rules/diagram { invent }
@@ -18,9 +19,6 @@ import ./sound
 // A review is one of a transcript's papers, reopened.
 pub type Room = practice | finals | graduation(Transcript) | review(Transcript)
 
-// What an address leads to. It's only ever one thing, whatever else the address has in it.
-pub type Link = challenge(Candidate) | sitting | transcript | practice(Candidate)
-
 pub type Phase = waiting | studying | drawing | summoned
 
 const tick = 100ms
@@ -29,13 +27,8 @@ const time_to_arrive = 1400ms
 live saved = storage.slot("yearbook", Yearbook {})
 var yearbook_before = Yearbook {}
 
-// This is read before any task can change the address.
-pub var link = read_link()
-
-pub var paper =
-  Paper.from_name(router.query("paper") else "") else @saved.value.first_paper_to_pass()
-
-pub var candidate = if @link is :practice(linked) { linked } else { any_candidate() }
+pub var paper = links.arrival.paper else @saved.value.first_paper_to_pass()
+pub var candidate = links.arrival.candidate else any_candidate()
 pub var room = Room.practice
 pub var phase = Phase.waiting
 pub var time_left = 0s
@@ -89,20 +82,6 @@ tested claim if @verdict is some(told) {
 tested claim (@verdict is not none) == (@phase == :summoned)
 tested claim @phase == :drawing or (chalking.gesture is none and chalking.redoing is none)
 tested claim not @is_secret
-
-fn read_link() -> Link {
-  if linked_candidate("finals") is some(candidate) { return :challenge(candidate) }
-  if router.query("sitting") is not none and registry.sitting is not none { return :sitting }
-  if router.query("transcript") is not none and registry.latest_transcript is not none {
-    return :transcript
-  }
-
-  :practice(linked_candidate("candidate") else any_candidate())
-}
-
-fn linked_candidate(parameter: Str) -> Candidate? {
-  Candidate.of(try (try router.query(parameter)).to_int())
-}
 
 pub fn any_candidate() -> Candidate { Random.below(candidate_count) }
 
@@ -201,7 +180,7 @@ pub fn call_next_candidate(chosen: Paper) { practice(any_candidate(), chosen) }
 
 fn practice(candidate: Candidate, paper: Paper) {
   enter(:practice, candidate, paper)
-  router.replace("?paper={@paper.name}&candidate={@candidate}")
+  links.set_address(:practice(paper, candidate))
 }
 
 pub fn enter(room: Room, candidate: Candidate, paper: Paper) {

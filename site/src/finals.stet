@@ -1,9 +1,9 @@
 // The ways into and out of the finals, and keeping the desk in step with the saved sitting.
-import router
 import widgets/dialog
 import widgets/toasts
 import ./chalking
 import ./exam
+import ./links
 import ./registry
 import ./rules/manners { name_of }
 import ./rules/paper { Candidate, Paper }
@@ -17,11 +17,11 @@ tested claim exam.room != :finals
   or (registry.sitting is some(sitting) and is_laid_out(sitting))
 
 task follow_the_address {
-  match exam.link {
-    :challenge(candidate) => await take_up_challenge(candidate)
-    :sitting => return_to_sitting()
-    :transcript => show_transcript(registry.latest_transcript else return)
-    :practice(_) => {}
+  match links.arrival.onward {
+    some(:challenge(candidate)) => await take_up_challenge(candidate)
+    some(:sitting) => return_to_sitting()
+    some(:transcript) => show_transcript(registry.latest_transcript else return)
+    some(:practice(_, _)) | none => {}
   }
 }
 
@@ -93,7 +93,7 @@ pub action open_latest_transcript() {
 
 pub fn show_transcript(transcript: Transcript) {
   exam.enter(:graduation(transcript), transcript.candidate, exam.paper)
-  router.replace("?transcript=latest")
+  links.set_address(:transcript)
 }
 
 pub fn reopen(transcript: Transcript, paper: Paper) {
@@ -104,7 +104,7 @@ pub fn reopen(transcript: Transcript, paper: Paper) {
 
 fn return_to_sitting() {
   lay_out(registry.sitting else return)
-  router.replace("?sitting=latest")
+  links.set_address(:sitting)
 }
 
 fn lay_out(sitting: Sitting) {

@@ -1,10 +1,9 @@
 // The buttons under the slate.
-import browser
 import icons { Icon }
-import widgets/toasts
 import ../chalking
 import ../exam
 import ../finals
+import ../links
 
 pub view Controls() {
   <div class="controls" tabindex="-1">
@@ -61,19 +60,7 @@ view PracticeControls() {
   <button class="primary" on.click={exam.call_next_candidate(exam.next_paper else exam.paper)}>
     if exam.next_paper is some(paper) { "On to {paper.title}" } else { "Next candidate" }
   </button>
-  <button
-    class="link"
-    on.click={await copy_link("?paper={exam.paper.name}&candidate={exam.candidate}")}
-  >
+  <button class="link" on.click={await links.share(:practice(exam.paper, exam.candidate))}>
     "Challenge a friend to this diagram"
   </button>
-}
-
-pub fn copy_link(query: Str) {
-  link = window.location.origin + window.location.pathname + query
-  if await Clipboard.write(link) {
-    toasts.show("A link to this exam has been copied.", kind: :success)
-  } else {
-    toasts.show("Send them this link: {link}", duration: 30s)
-  }
 }

@@ -2,12 +2,12 @@
 import fields
 import extra/data_table
 import ../finals
+import ../links
 import ../rules/degree { count_resits }
 import ../rules/manners { name_of }
 import ../rules/paper { Paper }
 import ../rules/transcript { Results, Transcript }
 import ../rules/wording { shortfall }
-import ./controls { copy_link }
 import ./gallery { Likeness }
 
 data Line { paper: Paper, marks: Text, grade: Text }
@@ -60,7 +60,7 @@ pub view TranscriptSheet(transcript: Transcript, results: Results) {
     <p class="aside shortfall">
       {shortfall(@degree, count_resits(results.outcomes.map(row => row.score)))}
     </p>
-    <button class="link" on.click={await copy_link("?finals={transcript.candidate}")}>
+    <button class="link" on.click={await links.share(:challenge(transcript.candidate))}>
       "Challenge a friend to these finals"
     </button>
   </section>
