@@ -11,14 +11,19 @@ import ./rules/diagram { invent }
 import ./rules/drawing { Drawing }
 import ./rules/paper { Candidate, Paper, candidate_count }
 import ./rules/sitting { Step }
+import ./rules/telling { Telling }
 import ./rules/transcript { Transcript }
-import ./rules/verdict { Note, Verdict }
+import ./rules/verdict { Verdict }
 import ./rules/yearbook { Portrait, Yearbook }
 import ./sound
 
 // A review is one of a transcript's papers, reopened.
 pub type Room = practice | finals | graduation(Transcript) | review(Transcript)
 
+// A verdict lasts only while its demon is there.
+type Progress = waiting | studying | drawing | summoned(Telling)
+
+// This is Progress without its telling, so it stays the same from one note to the next.
 pub type Phase = waiting | studying | drawing | summoned
 
 const tick = 100ms
@@ -30,21 +35,31 @@ var yearbook_before = Yearbook {}
 pub var paper = links.arrival.paper else @saved.value.first_paper_to_pass()
 pub var candidate = links.arrival.candidate else any_candidate()
 pub var room = Room.practice
-pub var phase = Phase.waiting
+var progress = Progress.waiting
 pub var time_left = 0s
-pub var verdict: Verdict? = none
-
-// The verdict's notes are revealed one at a time, and these are the ones that have been so far.
-pub var notes: List<Note> = []
-pub var is_all_told = false
 
 // The number of the note that the player is pointing at.
 pub var spotlight: Int? = none
 pub var shows_original = false
 
+pub live phase: Phase = match @progress {
+  :waiting => :waiting
+  :studying => :studying
+  :drawing => :drawing
+  :summoned(_) => :summoned
+}
+
+live telling = if @progress is :summoned(telling) { telling } else { none }
+pub live verdict = @telling?.verdict
+
+// These are only what the player has been told so far.
+pub live notes = @telling?.notes() else []
+pub live grade = @telling?.grade()
+pub live is_all_told = @grade is not none
+live is_being_told = @phase == :summoned and not @is_all_told
+
 pub live original = Drawing(invent(@paper, @candidate))
 pub live spotlit_mistake = @notes.first_where(note => note.number == @spotlight)?.mistake
-pub live grade = if @is_all_told { @verdict.map(told => told.marking.grade()) } else { none }
 pub live study_time = 1s * @paper.study_seconds
 
 // Whether the desk has a diagram that an open sitting has yet to mark, outside that sitting.
@@ -59,11 +74,7 @@ pub live has_unsaved_work = @phase == :drawing
   }
 
 // A result is saved at once, but doesn't show in the yearbook until the player has been told.
-pub live yearbook = if @phase == :summoned and not @is_all_told {
-  @yearbook_before
-} else {
-  @saved.value
-}
+pub live yearbook = if @is_being_told { @yearbook_before } else { @saved.value }
 
 // The paper to go on to, once this one has been passed.
 pub live next_paper = if @grade is some(:pass | :distinction) { @paper.next() } else { none }
@@ -71,15 +82,7 @@ pub live next_paper = if @grade is some(:pass | :distinction) { @paper.next() } 
 // A sitting allows only one hand-in.
 pub live can_amend = (@room is :practice | :review(_)) and @grade is some(:resit | :pass)
 
-// The notes on show are the verdict's, and once the grade is given, none is left out.
-tested claim if @verdict is some(told) {
-  told.notes.first_items(@notes.size) == @notes and (not @is_all_told or @notes == told.notes)
-} else {
-  @notes.is_empty() and not @is_all_told
-}
-
-// A verdict lasts only while its demon is there, and nobody can be drawing then.
-tested claim (@verdict is not none) == (@phase == :summoned)
+// Nobody can be holding the chalk while the diagram or the demon is there.
 tested claim @phase == :drawing or (chalking.gesture is none and chalking.redoing is none)
 tested claim not @is_secret
 
@@ -95,10 +98,10 @@ fn is_allowed(step: Step) -> Bool {
 pub fn show_diagram() {
   if not is_allowed(:look) { return }
   @time_left = @study_time
-  @phase = :studying
+  @progress = :studying
 }
 
-pub fn hide_diagram() { @phase = :drawing }
+pub fn hide_diagram() { @progress = :drawing }
 
 // The clock stops while the tab is hidden, since nobody can be studying then.
 task count_down {
@@ -131,24 +134,27 @@ pub fn hand_in() {
   portrait = Portrait(@candidate, @paper, outcome)
   @yearbook_before = @saved.value
   @saved.change(it => it.add(portrait))
-  @verdict = outcome
-  @phase = :summoned
+  @progress = :summoned(Telling(outcome))
   sound.arrival()
 }
 
 task break_the_news {
-  run while @phase == :summoned and not @is_all_told
+  run while @is_being_told
 
   outcome = copy @verdict else return
   await sleep(time_to_arrive)
-  for note in outcome.notes {
-    @notes.push(note)
+  for _ in outcome.notes {
+    tell_more()
     sound.sprout()
     await sleep(min(600ms, 3s / outcome.notes.size))
   }
 
-  @is_all_told = true
+  tell_more()
   sound.fanfare(outcome.marking.grade())
+}
+
+fn tell_more() {
+  if edit @progress is :summoned(telling) { telling.tell_more() }
 }
 
 pub fn shine_on(number: Int?) { @spotlight = number }
@@ -192,25 +198,18 @@ pub fn restore_drawing(strokes: Script) {
   tested claim chalking.strokes == strokes and not chalking.can_undo
 
   chalking.start_from(strokes)
-  @phase = :drawing
+  @progress = :drawing
 }
 
 // Shows a paper that was handed in earlier, all at once, and adds nothing to the yearbook.
 pub fn restore_result(strokes: Script) {
   chalking.start_from(strokes)
-  outcome = Verdict(@original, chalking.drawing)
-  @notes = outcome.notes
-  @verdict = outcome
-  @is_all_told = true
-  @phase = :summoned
+  @progress = :summoned(Telling.all_at_once(Verdict(@original, chalking.drawing)))
 }
 
 fn clear_desk() {
   chalking.start_from([])
-  @phase = :waiting
-  @verdict = none
-  @notes = []
-  @is_all_told = false
+  @progress = :waiting
   @spotlight = none
   @shows_original = false
 }
