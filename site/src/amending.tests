@@ -1,8 +1,8 @@
 // Going back to a drawing that has been marked.
 import test_tabs { BrowserTab, css, role, wait }
 import ./player {
-  color_on_slate, draw, has_chalk, portraits, readings, rough_bar, rough_hook, rough_ring, slate,
-  start_drawing, summon,
+  color_on_slate, controls, demon_seen, draw, has_chalk, notes, portraits, readings, report,
+  rough_bar, rough_hook, rough_ring, shows_diagram, slate, start_drawing, summon,
 }
 import ./rules/hands { bar, octagon }
 import ./rules/stroke { Stroke }
@@ -22,10 +22,6 @@ fn hand_in(strokes: [Stroke]) -> BrowserTab {
   tab
 }
 
-fn marks(tab: BrowserTab) -> Text { tab.texts(css(".result :is(.stamp, .marks)")).join(", ") }
-fn demon(tab: BrowserTab) -> Text { tab.name_of(css("#stage")) }
-fn notes(tab: BrowserTab) -> List<Text> { tab.texts(css(".note")) }
-
 // Samples the part of the slate where a missing hook is dotted in, if the ring is the rough one.
 fn has_red_chalk(tab: BrowserTab) -> Bool {
   places = List.filled_by(60, i => (180.0 + F64(i % 20) * 6.0, 570.0 + F64(i / 20) * 12.0))
@@ -42,17 +38,19 @@ test "adding the missing hook turns a Resit into a distinction" {
   earlier = readings(tab)
   expect earlier == ["Ring A encloses and touches bar B", "Bar B touches ring A from inside"]
   summon(tab)
-  expect marks(tab) == "Resit, 3 of 5 marks" and demon(tab) == "A demon with a hole"
+  expect report(tab) == "Resit 3 of 5 marks 4 needed to pass"
+  expect demon_seen(tab) == "A demon with a hole"
   expect has_red_chalk(tab)
 
   tab.click("Amend")
   expect readings(tab) == earlier and has_chalk(tab, 400, 200) and has_chalk(tab, 400, 402)
   expect not has_red_chalk(tab) and notes(tab) == [] and tab.count(role(:timer)) == 0
-  expect demon(tab) == "Two eyes wait in a dark doorway" and tab.is_disabled("Undo")
+  expect demon_seen(tab) == "Two eyes wait in a dark doorway" and tab.is_disabled("Undo")
 
   draw(tab, [rough_hook])
   summon(tab)
-  expect marks(tab) == "Distinction, 5 of 5 marks" and demon(tab) == "A demon with no deformities"
+  expect report(tab) == "Distinction 5 of 5 marks 4 needed to pass"
+  expect demon_seen(tab) == "A demon with no deformities"
   expect not tab.is_visible("Amend") and tab.count(role(:img, "with distinction")) == 1
   expect portraits(tab) == ["Agatha Gloomwick Imp · Distinction", "Agatha Gloomwick Imp · Resit"]
 }
@@ -60,31 +58,33 @@ test "adding the missing hook turns a Resit into a distinction" {
 test "rubbing out one stray at a time takes off one wing at a time" {
   set_time_limit(2m)
   tab = hand_in(true_copy + strays[..2])
-  expect marks(tab) == "Resit, 3 of 5 marks"
-  expect demon(tab) == "A demon with a spare wing, a spare wing"
+  expect report(tab) == "Resit 3 of 5 marks 4 needed to pass"
+  expect demon_seen(tab) == "A demon with a spare wing, a spare wing"
   tab.click("Amend")
   tab.click("Rub out bar D")
   summon(tab)
-  expect marks(tab) == "Pass, 4 of 5 marks" and demon(tab) == "A demon with a spare wing"
+  expect report(tab) == "Pass 4 of 5 marks 4 needed to pass"
+  expect demon_seen(tab) == "A demon with a spare wing"
   tab.click("Amend")
   tab.click("Rub out bar D")
   summon(tab)
-  expect marks(tab) == "Distinction, 5 of 5 marks" and portraits(tab).size == 3
+  expect report(tab) == "Distinction 5 of 5 marks 4 needed to pass" and portraits(tab).size == 3
 }
 
 test "amending costs nothing, and making it worse doesn't lose the best grade" {
   set_time_limit(2m)
   tab = hand_in(true_copy + strays[..1])
   earlier = notes(tab)
-  expect marks(tab) == "Pass, 4 of 5 marks" and earlier.size == 1
+  expect report(tab) == "Pass 4 of 5 marks 4 needed to pass" and earlier.size == 1
   tab.click("Amend")
   summon(tab)
-  expect marks(tab) == "Pass, 4 of 5 marks" and notes(tab) == earlier
+  expect report(tab) == "Pass 4 of 5 marks 4 needed to pass" and notes(tab) == earlier
   tab.click("Amend")
   draw(tab, strays[1..3])
   summon(tab)
-  expect marks(tab) == "Resit, 2 of 5 marks" and tab.count(role(:img, "passed")) == 1
-  expect demon(tab) == "A demon with a spare wing, a spare wing, a spare wing"
+  expect report(tab) == "Resit 2 of 5 marks 4 needed to pass"
+    and tab.count(role(:img, "passed")) == 1
+  expect demon_seen(tab) == "A demon with a spare wing, a spare wing, a spare wing"
 }
 
 test "Amend waits for the grade, and stands beside Original" {
@@ -94,13 +94,13 @@ test "Amend waits for the grade, and stands beside Original" {
   wait(1500ms)
   expect notes(tab).size == 1 and not tab.is_visible("Amend")
   wait(3s)
-  expect tab.texts(css(".controls button"))[..3] == ["Original", "Amend", "Try again"]
+  expect controls(tab)[..3] == ["Original", "Amend", "Try again"]
 }
 
 test "a full slate can be amended, and Undo stops at what was handed in" {
   set_time_limit(3m)
   tab = hand_in(true_copy + strays)
-  expect marks(tab) == "Resit, 0 of 5 marks"
+  expect report(tab) == "Resit 0 of 5 marks 4 needed to pass"
   tab.click("Amend")
   handed_in = readings(tab)
   expect handed_in.size == 12 and tab.has_text(role(:alert), "That’s all the chalk.")
@@ -123,22 +123,22 @@ test "Amend puts the original away, leaving asks first, and Try again still star
   set_time_limit(2m)
   tab = hand_in([rough_ring, rough_bar])
   tab.click("Original")
-  expect has_chalk(tab, 880, 480)
+  expect shows_diagram(tab)
   tab.click("Amend")
-  expect has_chalk(tab, 400, 200) and not has_chalk(tab, 880, 480)
+  expect has_chalk(tab, 400, 200) and not shows_diagram(tab)
   tab.click("Duke")
   tab.click("Keep drawing")
   expect readings(tab).size == 2
 
   summon(tab)
   expect tab.name_of(slate) == "Your drawing, as the candidate has marked it"
-  expect has_chalk(tab, 400, 200) and not has_chalk(tab, 880, 480)
+  expect has_chalk(tab, 400, 200) and not shows_diagram(tab)
   tab.click("Try again")
   wait(4500ms)
-  expect tab.texts(role(:timer)) == ["1"] and has_chalk(tab, 880, 480)
+  expect tab.texts(role(:timer)) == ["1"] and shows_diagram(tab)
   wait(600ms)
   expect tab.is_visible("You’ve drawn 0. The diagram had 3 shapes.")
-  expect not has_chalk(tab, 400, 200) and not has_chalk(tab, 880, 480)
+  expect not has_chalk(tab, 400, 200) and not shows_diagram(tab)
 }
 
 test "an amended drawing gets the same report as one that's drawn in one go" {
@@ -153,12 +153,12 @@ test "an amended drawing gets the same report as one that's drawn in one go" {
   amended.click("Amend")
   draw(amended, [straight_hook])
   summon(amended)
-  expected = (amended.texts(css(".exam-sheet")), demon(amended))
+  expected = (amended.texts(css(".exam-sheet")), demon_seen(amended))
   expect expected.1 == "A demon with a toadstool, a misplaced tail, a spare wing"
 
   amended.close()
   fresh = hand_in([rough_ring, long_bar, strays[1], straight_hook])
-  expect (fresh.texts(css(".exam-sheet")), demon(fresh)) == expected
+  expect (fresh.texts(css(".exam-sheet")), demon_seen(fresh)) == expected
 }
 
 test "a double click on Amend doesn't wipe or summon, and a reload then asks first" {

@@ -1,18 +1,18 @@
 import test_tabs { css, open_tab, role, wait }
-import ./player { color_on_slate, draw, has_chalk, open_exam, rough_bar, slate, summon }
+import ./player { color_on_slate, draw, open_exam, rough_bar, shows_diagram, slate, summon }
 
 with test_tabs
 
 test "the diagram is shown for five seconds, and then wiped" {
   tab = open_exam()
-  expect not has_chalk(tab, 880, 480)
+  expect not shows_diagram(tab)
   tab.click("Show the diagram")
   (on_ring, on_bar) = (color_on_slate(tab, 559, 166), color_on_slate(tab, 700, 486))
   expect on_ring.b > on_ring.r and on_bar.r > on_bar.b
   wait(4500ms)
-  expect tab.texts(role(:timer)) == ["1"] and has_chalk(tab, 880, 480)
+  expect tab.texts(role(:timer)) == ["1"] and shows_diagram(tab)
   wait(600ms)
-  expect tab.count(role(:timer)) == 0 and not has_chalk(tab, 880, 480)
+  expect tab.count(role(:timer)) == 0 and not shows_diagram(tab)
 }
 
 test "the clock stops while the tab is hidden" {
@@ -23,7 +23,7 @@ test "the clock stops while the tab is hidden" {
   tab.show()
   expect tab.texts(role(:timer)) == ["5"]
   tab.click("I have it")
-  expect not has_chalk(tab, 880, 480)
+  expect not shows_diagram(tab)
 }
 
 test "a double click doesn't hide the diagram as soon as it's shown" {

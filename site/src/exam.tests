@@ -1,7 +1,7 @@
 import test_tabs { css, role, wait }
 import ./player {
-  controls, drag_through, draw, draw_true_copy, has_chalk, open_exam, portraits, rough_bar,
-  rough_hook, rough_ring, speaker, start_drawing, summon,
+  controls, demon_seen, drag_through, draw, draw_true_copy, has_chalk, open_exam, portraits, report,
+  rough_bar, rough_hook, rough_ring, speaker, start_drawing, summon,
 }
 import ./rules/geometry { Point }
 import ./rules/hands { bar }
@@ -44,7 +44,7 @@ test "the last paper leads to another candidate, and the page opens there once a
   tab = start_drawing(paper: :archdemon)
   draw_true_copy(tab, :archdemon)
   summon(tab)
-  expect tab.texts(css(".result")) == ["Distinction 16 of 16 marks 12 needed to pass"]
+  expect report(tab) == "Distinction 16 of 16 marks 12 needed to pass"
   expect controls(tab)
     == ["Original", "Try again", "Next candidate", "Challenge a friend to this diagram"]
   tab.click("Next candidate")
@@ -73,7 +73,7 @@ test "the same movements of the mouse get the same grade, wherever they're made"
     }
 
     summon(tab)
-    shown = tab.texts(css(".result"))
+    shown = report(tab)
     tab.close()
     shown
   })
@@ -131,7 +131,7 @@ test "leaving while the demon arrives keeps its result, and none of its notes" {
   tab.click("Duke")
   wait(2s)
   expect portraits(tab) == ["Agatha Gloomwick Imp · Resit"]
-  expect tab.name_of(css("#stage")) == "Two eyes wait in a dark doorway"
+  expect demon_seen(tab) == "Two eyes wait in a dark doorway"
 }
 
 test "two tabs that summon together share one yearbook" {

@@ -1,7 +1,7 @@
 import test_tabs { css, role, wait }
 import ./player {
-  draw, has_chalk, open_finals, portraits, readings, rough_bar, rough_hook, rough_ring, standing,
-  start_drawing, summon, take_a_look,
+  controls, demon_seen, draw, has_chalk, open_finals, portraits, readings, report, rough_bar,
+  rough_hook, rough_ring, shows_diagram, standing, start_drawing, summon, take_a_look,
 }
 import ./rules/hands { bar }
 import ./rules/sitting { nearly_over, sitting_after }
@@ -30,7 +30,7 @@ test "a resit leads on to the next paper, with no second try" {
   expect standing(tab) == "Paper 1 of 6: Imp, No marks yet"
   wait(3s)
   expect standing(tab) == "Paper 1 of 6: Imp, 3 of 5 marks so far"
-  expect tab.texts(css(".controls button")) == ["Original", "On to Gremlin"]
+  expect controls(tab) == ["Original", "On to Gremlin"]
   tab.click("On to Gremlin")
   expect standing(tab) == "Paper 2 of 6: Gremlin, 3 of 5 marks so far"
   expect portraits(tab) == ["Agatha Gloomwick Imp · Resit"]
@@ -43,10 +43,10 @@ test "a reload or a pause keeps the strokes and the result, and doesn't give the
   tab = open_finals()
   tab.click("Show the diagram")
   wait(1s)
-  expect has_chalk(tab, 880, 480)
+  expect shows_diagram(tab)
   tab.reload()
-  expect not has_chalk(tab, 880, 480) and readings(tab) == []
-  expect tab.texts(css(".controls button")) == ["Undo", "Wipe", "Summon"]
+  expect not shows_diagram(tab) and readings(tab) == []
+  expect controls(tab) == ["Undo", "Wipe", "Summon"]
 
   draw(tab, [rough_ring, rough_hook])
   tab.click("Duke")
@@ -58,7 +58,7 @@ test "a reload or a pause keeps the strokes and the result, and doesn't give the
 
   tab.click("Summon")
   tab.reload()
-  expect tab.texts(css(".result")) == ["Resit 3 of 5 marks 4 needed to pass"]
+  expect report(tab) == "Resit 3 of 5 marks 4 needed to pass"
   expect tab.texts(css(".note strong")) == ["A hole"]
   wait(3s)
   expect tab.count(css(".note")) == 1 and portraits(tab) == ["Agatha Gloomwick Imp · Resit"]
@@ -70,7 +70,7 @@ test "pausing while studying spends the look, and Undo and Wipe are saved too" {
   tab.click("Show the diagram")
   tab.click("Imp")
   tab.click("Resume the finals")
-  expect not has_chalk(tab, 880, 480) and tab.is_visible("Summon")
+  expect not shows_diagram(tab) and tab.is_visible("Summon")
   draw(tab, [rough_bar, rough_hook])
   tab.click("Undo")
   tab.reload()
@@ -86,7 +86,7 @@ test "a drawing gets the same report in the finals as in practice, and again aft
   practice = start_drawing()
   draw(practice, drawing)
   summon(practice)
-  expected = (practice.texts(css(".exam-sheet")), practice.name_of(css("#stage")))
+  expected = (practice.texts(css(".exam-sheet")), demon_seen(practice))
   expect expected.1 == "A demon with a toadstool, a misplaced tail, a spare wing"
 
   practice.close()
@@ -94,9 +94,9 @@ test "a drawing gets the same report in the finals as in practice, and again aft
   take_a_look(finals)
   draw(finals, drawing)
   summon(finals)
-  expect (finals.texts(css(".exam-sheet")), finals.name_of(css("#stage"))) == expected
+  expect (finals.texts(css(".exam-sheet")), demon_seen(finals)) == expected
   finals.reload()
-  expect (finals.texts(css(".exam-sheet")), finals.name_of(css("#stage"))) == expected
+  expect (finals.texts(css(".exam-sheet")), demon_seen(finals)) == expected
 }
 
 test "abandoning asks first, and leaves the yearbook alone" {

@@ -2,8 +2,8 @@
 import json
 import test_tabs { BrowserTab, css }
 import ./player {
-  draw, has_chalk, open_exam, open_page, portraits, rough_bar, speaker, standing, store_transcript,
-  summon, take_a_look, toasts,
+  draw, open_exam, open_page, portraits, rough_bar, shows_diagram, speaker, standing,
+  store_transcript, summon, take_a_look, toasts,
 }
 import ./rules/sitting { Sitting, sitting_after }
 import ./rules/transcript { Transcript, copies }
@@ -63,9 +63,9 @@ test "a link begins an unofficial sitting, and following it again gives no secon
   expect tab.is_visible("Unofficial finals") and speaker(tab) == "Agatha Gloomwick"
   expect tab.address() == "/?sitting=latest"
   tab.click("Show the diagram")
-  expect has_chalk(tab, 880, 480)
+  expect shows_diagram(tab)
   tab.visit("/?finals=1")
-  expect not has_chalk(tab, 880, 480) and tab.is_visible("Summon")
+  expect not shows_diagram(tab) and tab.is_visible("Summon")
 }
 
 test "a link to the open sitting resumes it, and leaves it official" {
@@ -143,12 +143,12 @@ test "a link to an unmarked diagram opens another candidate, and says why" {
   expect not tab.address().ends_with("candidate=1")
 }
 
-test "so does a link to another candidate who has the same diagram" {
+test "a link to an unmarked diagram's double opens another candidate, and says why" {
   tab = open_page("/?paper=imp&candidate=1245", sitting: Sitting(811, true))
   expect says_why(tab) and not tab.address().ends_with("candidate=1245")
 }
 
-test "so does a link to the same picture, though its strokes were invented another way round" {
+test "a link to an unmarked picture is turned away, though its strokes are in another order" {
   set_time_limit(3m)
   (sitter, paper, double) =
     each((1, "imp", 65841), (21, "imp", 2136), (129, "imp", 3503), (344, "gremlin", 5693))
@@ -168,7 +168,7 @@ test "another picture isn't put away, and nor is the same one once it has been m
   summon(tab)
   tab.visit("/?paper=imp&candidate=65841")
   tab.click("Show the diagram")
-  expect tab.address() == "/?paper=imp&candidate=65841" and has_chalk(tab, 880, 480)
+  expect tab.address() == "/?paper=imp&candidate=65841" and shows_diagram(tab)
 }
 
 test "a marked diagram can be practiced, which leaves the sitting alone" {
@@ -185,12 +185,12 @@ test "a diagram that's on show in practice is put away when its sitting begins i
   set_time_limit(2m)
   practice = open_exam()
   practice.click("Show the diagram")
-  expect has_chalk(practice, 880, 480)
+  expect shows_diagram(practice)
   _ = open_page("/?finals=1")
-  expect not has_chalk(practice, 880, 480) and says_why(practice)
+  expect not shows_diagram(practice) and says_why(practice)
 }
 
-test "a practice tab that missed the start of the sitting doesn't show its diagram either" {
+test "a practice tab that missed the start of the sitting doesn't show its diagram" {
   set_time_limit(3m)
   button = each("Show the diagram", "Summon", "Original", "Amend", "Try again")
   tab = open_exam()

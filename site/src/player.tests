@@ -9,6 +9,7 @@ import ./rules/stroke { Stroke }
 import ./rules/transcript { Transcript, copies, copy_of }
 
 pub const slate = css("#slate")
+pub const stage = css("#stage")
 
 // The usual diagram has a large ring, a bar right across it, and a hook that crosses it.
 pub fn open_exam(paper: Paper = :imp, candidate: Candidate = 1) -> BrowserTab {
@@ -24,6 +25,9 @@ pub fn color_on_slate(tab: BrowserTab, x: F64, y: F64) -> TestColor {
 }
 
 pub fn has_chalk(tab: BrowserTab, x: F64, y: F64) -> Bool { color_on_slate(tab, x, y).a > 0 }
+
+// This place is on the usual diagram's ring, and is bare in the lesson and in a rough copy.
+pub fn shows_diagram(tab: BrowserTab) -> Bool { has_chalk(tab, 880, 480) }
 
 // A rough copy of that diagram, which is smaller than the original and off to one side.
 pub const rough_ring = octagon(400, 400, 200)
@@ -62,6 +66,11 @@ pub fn summon(tab: BrowserTab) {
   expect becomes_true(5s, () => tab.is_visible("Original"))
 }
 
+// The grade, the marks and the pass mark.
+pub fn report(tab: BrowserTab) -> Text { tab.texts(css(".result")).join(", ") }
+
+pub fn demon_seen(tab: BrowserTab) -> Text { tab.name_of(stage) }
+pub fn notes(tab: BrowserTab) -> List<Text> { tab.texts(css(".note")) }
 pub fn portraits(tab: BrowserTab) -> List<Text> { tab.texts(css(".yearbook li")) }
 pub fn readings(tab: BrowserTab) -> List<Text> { tab.texts(css(".readings p")) }
 

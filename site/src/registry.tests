@@ -1,8 +1,8 @@
 import json
 import test_tabs { BrowserTab, css, role, wait }
 import ./player {
-  best_degree, controls, draw, has_chalk, open_finals, open_page, portraits, readings, rough_bar,
-  rough_hook, rough_ring, standing, summon, take_a_look, toasts,
+  best_degree, controls, draw, has_chalk, open_finals, open_page, portraits, readings, report,
+  rough_bar, rough_hook, rough_ring, shows_diagram, standing, summon, take_a_look, toasts,
 }
 import ./rules/hands { bar }
 import ./rules/sitting { nearly_over, sitting_after }
@@ -43,13 +43,13 @@ test "two tabs share one look and one hand-in, and both go on" {
   (first, second) = (open_finals(), open_page("/?sitting=latest"))
   expect second.is_visible("Show the diagram")
   first.click("Show the diagram")
-  expect has_chalk(first, 880, 480) and not has_chalk(second, 880, 480)
+  expect shows_diagram(first) and not shows_diagram(second)
   expect not second.is_visible("Show the diagram")
   first.click("I have it")
   draw(first, [rough_ring, rough_bar, rough_hook])
   expect readings(second).size == 3
   summon(first)
-  expect second.texts(css(".controls button")) == ["Original", "On to Gremlin"]
+  expect controls(second) == ["Original", "On to Gremlin"]
   draw(second, [rough_bar])
   second.click("On to Gremlin")
   for tab in [first, second] {
@@ -65,7 +65,7 @@ test "a stroke in one tab ends the look in another, so the diagram can't be trac
   first.hide()
   draw(second, [rough_hook])
   first.show()
-  expect not has_chalk(first, 880, 480) and readings(first) == ["Hook A stands alone"]
+  expect not shows_diagram(first) and readings(first) == ["Hook A stands alone"]
 }
 
 test "a tab that missed the look can't take another" {
@@ -74,7 +74,7 @@ test "a tab that missed the look can't take another" {
   expect looked.advance(1, :imp, :look)
   miss(tab, looked)
   tab.click("Show the diagram")
-  expect not has_chalk(tab, 880, 480) and tab.is_visible("Summon")
+  expect not shows_diagram(tab) and tab.is_visible("Summon")
 }
 
 test "a tab that missed the first Summon catches up, whatever it does next" {
@@ -85,7 +85,7 @@ test "a tab that missed the first Summon catches up, whatever it does next" {
   marked = sitting_after(copies([0]))
   miss(tab, marked)
   tab.click(each("Summon", "Wipe", "Undo"))
-  expect tab.texts(css(".result")) == ["Distinction 5 of 5 marks 4 needed to pass"]
+  expect report(tab) == "Distinction 5 of 5 marks 4 needed to pass"
   expect portraits(tab) == [] and tab.stored(:local, "sitting") == json.encode(marked)
 }
 
@@ -144,7 +144,7 @@ test "a look or a hand-in that can't be saved is refused, and isn't used up" {
   tab = open_finals()
   tab.set_storage_full(true)
   tab.click("Show the diagram")
-  expect not has_chalk(tab, 880, 480) and tab.has_text(role(:alert), "won’t save")
+  expect not shows_diagram(tab) and tab.has_text(role(:alert), "won’t save")
   tab.set_storage_full(false)
   take_a_look(tab)
   expect not tab.is_visible(role(:alert))

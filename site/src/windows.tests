@@ -2,7 +2,8 @@
 import math { tau }
 import test_tabs { BoundingBox, BrowserTab, css, role, wait }
 import ./player {
-  has_chalk, open_exam, open_page, readings, slate, start_drawing, summon, take_a_look,
+  demon_seen, open_exam, open_page, readings, report, shows_diagram, slate, stage, start_drawing,
+  summon, take_a_look,
 }
 import ./rules/geometry { Point }
 import ./rules/sitting { Sitting }
@@ -59,7 +60,7 @@ test "a true copy is a distinction just within the top of the frame, and just wi
     draw_about(tab, Point(150, y), [ring, bar, crossing_hook])
     expect readings(tab).size == 3
     summon(tab)
-    expect tab.texts(css(".result")) == ["Distinction 5 of 5 marks 4 needed to pass"]
+    expect report(tab) == "Distinction 5 of 5 marks 4 needed to pass"
     tab.click("Try again")
   }
 }
@@ -69,9 +70,9 @@ test "on a phone on its side, the demon arrives with its extra horn in view" {
   take_a_look(tab)
   draw_about(tab, Point(150, 150), [ring, bar, floating_hook])
   summon(tab)
-  expect tab.texts(css(".result")) == ["Pass 4 of 5 marks 4 needed to pass"]
-  expect tab.name_of(css("#stage")) == "A demon with an extra horn"
-  expect is_in_view(tab.bounding_box(css("#stage")), (844, 390))
+  expect report(tab) == "Pass 4 of 5 marks 4 needed to pass"
+  expect demon_seen(tab) == "A demon with an extra horn"
+  expect is_in_view(tab.bounding_box(stage), (844, 390))
 }
 
 test "on a small screen, the finals' one look shows the whole diagram and the count of seconds" {
@@ -90,7 +91,7 @@ test "a phone that's turned during the look keeps the diagram and its count in v
   tab.click("Show the diagram")
   wait(1s)
   tab.resize(844, 390)
-  expect tab.texts(role(:timer)) == ["4"] and has_chalk(tab, 880, 480)
+  expect tab.texts(role(:timer)) == ["4"] and shows_diagram(tab)
   expect [frame, role(:timer)].all(part => is_in_view(tab.bounding_box(part), (844, 390)))
   wait(1s)
   expect tab.texts(role(:timer)) == ["3"]
@@ -146,7 +147,7 @@ test "a toast hides none of the diagram, and doesn't keep the chalk from the sla
   expect readings(tab) == ["Bar A stands alone"]
 }
 
-test "nor does the notice that the yearbook couldn't be saved" {
+test "the notice of an unsaved yearbook hides none of the diagram, and lets chalk through" {
   set_time_limit(2m)
   tab = open_in((568, 320))
   tab.set_storage_full(true)
@@ -191,11 +192,11 @@ test "in any window, the whole demon is in view when it arrives" {
     take_a_look(tab)
     draw_about(tab, Point(100, 100), [bar])
     tab.click("Summon")
-    stage = tab.bounding_box(css("#stage"))
-    expect is_in_view(stage, (width, height))
+    chamber = tab.bounding_box(stage)
+    expect is_in_view(chamber, (width, height))
 
     // A chamber that's any wider than this is cropped to below the top of a demon's head.
-    expect stage.width <= stage.height / 1.09
+    expect chamber.width <= chamber.height / 1.09
     tab.click("Imp")
   }
 }

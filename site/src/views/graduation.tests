@@ -2,8 +2,8 @@ import json
 import test_tabs { BrowserTab, css, wait }
 import ../paint/chamber { chamber_height, chamber_width }
 import ../player {
-  best_degree, draw, draw_true_copy, has_chalk, open_finals, open_page, portraits, readings,
-  rough_hook, summon, take_a_look, toasts,
+  best_degree, controls, demon_seen, draw, draw_true_copy, has_chalk, open_finals, open_page,
+  portraits, readings, report, rough_hook, shows_diagram, stage, summon, take_a_look, toasts,
 }
 import ../rules/paper { Paper }
 import ../rules/sitting { Sitting, nearly_over, sitting_after }
@@ -26,10 +26,10 @@ pub fn award(tab: BrowserTab) -> List<Text> { tab.texts(css(".award > *")) }
 fn wears_mortarboard(tab: BrowserTab) -> Bool {
   tab.set_reduced_motion(true)
   wait(500ms)
-  box = tab.bounding_box(css("#stage"))
+  box = tab.bounding_box(stage)
   scale = box.width / chamber_width
   cropped_from_top = (chamber_height * scale - box.height) * 0.85
-  color = tab.color_at(css("#stage"), 225.0 * scale, 218.0 * scale - cropped_from_top)
+  color = tab.color_at(stage, 225.0 * scale, 218.0 * scale - cropped_from_top)
   (color.r, color.g, color.b) == (63, 82, 150)
 }
 
@@ -136,18 +136,18 @@ test "a row reopens its paper's demon, marked slate, notes and Original" {
   tab.point_at(css(".transcript tbody tr:first-child"), 400, 20)
   tab.pointer_down()
   tab.pointer_up()
-  expect tab.texts(css(".result")) == ["Resit 0 of 5 marks 4 needed to pass"]
+  expect report(tab) == "Resit 0 of 5 marks 4 needed to pass"
   expect tab.texts(css(".note strong")) == List.filled(9, Text("A spare wing"))
-  expect tab.name_of(css("#stage")) == "A demon with {List.filled(9, "a spare wing").join(", ")}"
-  expect tab.texts(css(".controls button")) == ["Original", "Amend", "Back to the transcript"]
+  expect demon_seen(tab) == "A demon with {List.filled(9, "a spare wing").join(", ")}"
+  expect controls(tab) == ["Original", "Amend", "Back to the transcript"]
   expect has_chalk(tab, 860, 45)
   tab.click("Original")
-  expect has_chalk(tab, 880, 480) and not has_chalk(tab, 860, 45)
+  expect shows_diagram(tab) and not has_chalk(tab, 860, 45)
 
   tab.click("Back to the transcript")
   tab.click("Reopen Fiend")
   expect tab.is_visible("Paper 3 of 6: Fiend") and tab.count(css(".note")) == 1
-  expect tab.texts(css(".result")) == ["Pass 9 of 10 marks 8 needed to pass"]
+  expect report(tab) == "Pass 9 of 10 marks 8 needed to pass"
   tab.reload()
   expect award(tab) == ["58 of 64 marks", "Second"] and portraits(tab) == []
 }
@@ -162,7 +162,7 @@ test "an old transcript doesn't give away a diagram to a candidate who is sittin
   tab.click("Reopen Duke")
   expect rows(tab).size == 6 and not tab.is_visible("Original")
   tab.click("Reopen Imp")
-  expect tab.texts(css(".result")) == ["Distinction 5 of 5 marks 4 needed to pass"]
+  expect report(tab) == "Distinction 5 of 5 marks 4 needed to pass"
 }
 
 test "a transcript's tab that missed the start of the sitting doesn't give its diagram away" {
@@ -177,7 +177,7 @@ test "a transcript's tab that missed the start of the sitting doesn't give its d
     == ["That diagram is still to be marked in your open finals, so it can’t be reopened yet."]
 }
 
-test "nor to another candidate who has the same picture" {
+test "an old transcript doesn't give away a diagram to another candidate who has the same picture" {
   set_time_limit(2m)
   tab = open_transcript([0, 0, 0, 0, 0, 0])
   tab.store(:local, "sitting", json.encode(Sitting(65841, false)))
@@ -191,10 +191,10 @@ test "amending a reopened paper is practice, and leaves the transcript and the d
   set_time_limit(3m)
   tab = open_finals(sitting: nearly_over([0, 0, 0, 0, 0, 1]))
   summon(tab)
-  expect tab.texts(css(".controls button")) == ["Original", "On to graduation"]
+  expect controls(tab) == ["Original", "On to graduation"]
   tab.click("On to graduation")
   tab.click("Reopen Imp")
-  expect tab.texts(css(".controls button")) == ["Original", "Back to the transcript"]
+  expect controls(tab) == ["Original", "Back to the transcript"]
   tab.click("Back to the transcript")
   tab.click("Reopen Archdemon")
   tab.click("Amend")
@@ -206,7 +206,7 @@ test "amending a reopened paper is practice, and leaves the transcript and the d
   tab.click("Keep drawing")
   tab.click("Rub out bar I")
   summon(tab)
-  expect tab.texts(css(".result")) == ["Distinction 16 of 16 marks 12 needed to pass"]
+  expect report(tab) == "Distinction 16 of 16 marks 12 needed to pass"
   expect portraits(tab)
     == ["Agatha Gloomwick Archdemon · Distinction", "Agatha Gloomwick Archdemon · Pass"]
   tab.visit("/?transcript=latest")

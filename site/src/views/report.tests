@@ -1,8 +1,8 @@
 import test_tabs { BrowserTab, css, role, wait }
 import ../paint/markup { plan_corrections }
 import ../player {
-  color_on_slate, drag_through, draw, has_chalk, rough_bar, rough_hook, rough_ring, slate,
-  start_drawing, summon,
+  color_on_slate, drag_through, draw, has_chalk, notes, report, rough_bar, rough_hook, rough_ring,
+  slate, start_drawing, summon,
 }
 import ../rules/diagram { invent }
 import ../rules/drawing { Drawing }
@@ -24,7 +24,7 @@ test "a rough but true copy gets a distinction" {
   expect tab.is_disabled("Summon")
   draw(tab, [rough_hook, rough_bar, rough_ring])
   summon(tab)
-  expect tab.texts(css(".result")) == ["Distinction 5 of 5 marks 4 needed to pass"]
+  expect report(tab) == "Distinction 5 of 5 marks 4 needed to pass"
   expect tab.has_text(css(".speech"), "Flawless.") and is_red_along(tab, 922, 82)
   expect tab.count(css(".note")) == 0 and tab.is_visible(css(".praise"))
 }
@@ -33,8 +33,8 @@ test "one wrong relation is one note, and still a pass" {
   tab = start_drawing()
   draw(tab, [rough_ring, bar(100, 400, 700, 400), rough_hook])
   summon(tab)
-  expect tab.texts(css(".result")) == ["Pass 4 of 5 marks 4 needed to pass"]
-  expect tab.texts(css(".note")) == [
+  expect report(tab) == "Pass 4 of 5 marks 4 needed to pass"
+  expect notes(tab) == [
     "1 A misplaced tail −1 Forgive me, but bar B crosses ring A, when it should touch it from inside.",
   ]
 }
@@ -47,8 +47,8 @@ test "a missing shape, a wrong one and a smudge each get a note" {
     bar(400, 500, 400, 800),
   ])
   summon(tab)
-  expect tab.texts(css(".result")) == ["Resit 1 of 5 marks 4 needed to pass"]
-  expect tab.texts(css(".note")) == [
+  expect report(tab) == "Resit 1 of 5 marks 4 needed to pass"
+  expect notes(tab) == [
     "1 A hole −2 Forgive me, but a bar is missing, along with its links.",
     "2 A toadstool −1 If I may, bar C should be a hook.",
     "3 A spare wing −1 I hate to mention it, but I can’t make out smudge A.",
@@ -67,7 +67,7 @@ test "trying again shows the same diagram, and then a clean slate" {
   draw(tab, [rough_ring, rough_bar])
   summon(tab)
   expect tab.texts(css(".note strong")) == ["A hole"]
-  expect tab.name_of(css("#slate")) == "Your drawing, as the candidate has marked it"
+  expect tab.name_of(slate) == "Your drawing, as the candidate has marked it"
 }
 
 test "the demon crosses out a stray, and bridges a gap that should be a crossing" {

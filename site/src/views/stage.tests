@@ -1,5 +1,7 @@
 import test_tabs { BrowserTab, css, wait }
-import ../player { draw, rough_bar, rough_hook, rough_ring, start_drawing, summon }
+import ../player {
+  demon_seen, draw, rough_bar, rough_hook, rough_ring, stage, start_drawing, summon,
+}
 import ../rules/demon { Deformity, Feature, arrange }
 import ../rules/hands { bar, star, through }
 import ../rules/paper { Candidate }
@@ -7,7 +9,6 @@ import ../rules/stroke { Stroke }
 
 with test_tabs
 
-const stage = css("#stage")
 const short_hook = through([(400, 720), (400, 900), (350, 950), (300, 890)])
 
 // These are in the chamber's units.
@@ -73,7 +74,7 @@ test "a demon that's summoned correctly has its tail at the back, and no extra h
   draw(tab, [rough_ring, rough_bar, rough_hook])
   expect parts_seen(tab) == [false, false, false]
   summon(tab)
-  expect tab.name_of(stage) == "A demon with no deformities"
+  expect demon_seen(tab) == "A demon with no deformities"
   expect parts_seen(tab) == [false, true, false]
 }
 
@@ -81,7 +82,7 @@ test "two wrong relations give it a misplaced tail and an extra horn" {
   tab = start_drawing()
   draw(tab, [rough_ring, bar(100, 400, 700, 400), short_hook])
   summon(tab)
-  expect tab.name_of(stage) == "A demon with a misplaced tail, an extra horn"
+  expect demon_seen(tab) == "A demon with a misplaced tail, an extra horn"
   expect parts_seen(tab) == [true, false, true]
 }
 
@@ -94,7 +95,7 @@ test "each kind of mistake grows its own deformity, and no other" {
   summon(tab)
   hold_still(tab)
   expect tab.texts(css(".note strong")) == [feature.title]
-  expect tab.name_of(stage) == "A demon with {feature.title.lower_ascii()}"
+  expect demon_seen(tab) == "A demon with {feature.title.lower_ascii()}"
   expect Feature.all.filter(seen => has_color_at(tab, telltale(seen).0, telltale(seen).1))
     == [feature]
   expect is_numbered(tab, Deformity { feature, site: 0 })
@@ -108,7 +109,7 @@ test "twelve bars through one point give eighteen deformities, each with a numbe
   summon(tab)
   hold_still(tab)
   titles = tab.texts(css(".note strong"))
-  expect tab.name_of(stage) == "A demon with {titles.join(", ").lower_ascii()}"
+  expect demon_seen(tab) == "A demon with {titles.join(", ").lower_ascii()}"
 
   listed = titles.filter_map(title => Feature.all.first_where(feature => feature.title == title))
   expect arrange(listed + [Feature.horn, Feature.wing, Feature.hole])
