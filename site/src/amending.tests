@@ -1,19 +1,16 @@
 // Going back to a drawing that has been marked.
 import test_tabs { BrowserTab, css, role, wait }
 import ./player {
-  color_on_slate, controls, demon_seen, draw, has_chalk, notes, portraits, readings, report,
-  rough_bar, rough_hook, rough_ring, shows_diagram, slate, start_drawing, summon,
+  controls, demon_seen, draw, has_chalk, has_red_chalk, is_in_view, notes, portraits, readings,
+  report, rough_bar, rough_hook, rough_ring, shows_diagram, slate, start_drawing, summon,
 }
-import ./rules/hands { bar, octagon }
+import ./rules/geometry { Point }
+import ./rules/hands { bar, octagon, strays }
 import ./rules/stroke { Stroke }
 
 with test_tabs
 
 const true_copy: List<Stroke> = [rough_ring, rough_bar, rough_hook]
-
-// These are in the margin above the copy.
-const strays: List<Stroke> =
-  List.filled_by(9, i => bar(60.0 + F64(i) * 100.0, 30, 60.0 + F64(i) * 100.0, 100))
 
 fn hand_in(strokes: [Stroke]) -> BrowserTab {
   tab = start_drawing()
@@ -22,14 +19,9 @@ fn hand_in(strokes: [Stroke]) -> BrowserTab {
   tab
 }
 
-// Samples the part of the slate where a missing hook is dotted in, if the ring is the rough one.
-fn has_red_chalk(tab: BrowserTab) -> Bool {
-  places = List.filled_by(60, i => (180.0 + F64(i % 20) * 6.0, 570.0 + F64(i / 20) * 12.0))
-  places.any(((x, y)) => {
-    color = color_on_slate(tab, x, y)
-    color.a > 100 and color.r > color.g + 60
-  })
-}
+// The part of the slate where a missing hook is dotted in, if the ring is the rough one.
+const where_the_hook_belongs =
+  List.filled_by(60, i => Point(180.0 + F64(i % 20) * 6.0, 570.0 + F64(i / 20) * 12.0))
 
 test "adding the missing hook turns a Resit into a distinction" {
   set_time_limit(2m)
@@ -40,11 +32,13 @@ test "adding the missing hook turns a Resit into a distinction" {
   summon(tab)
   expect report(tab) == "Resit 3 of 5 marks 4 needed to pass"
   expect demon_seen(tab) == "A demon with a hole"
-  expect has_red_chalk(tab)
+  expect has_red_chalk(tab, where_the_hook_belongs)
 
   tab.click("Amend")
   expect readings(tab) == earlier and has_chalk(tab, 400, 200) and has_chalk(tab, 400, 402)
-  expect not has_red_chalk(tab) and notes(tab) == [] and tab.count(role(:timer)) == 0
+  expect not has_red_chalk(tab, where_the_hook_belongs)
+    and notes(tab) == []
+    and tab.count(role(:timer)) == 0
   expect demon_seen(tab) == "Two eyes wait in a dark doorway" and tab.is_disabled("Undo")
 
   draw(tab, [rough_hook])
@@ -57,7 +51,7 @@ test "adding the missing hook turns a Resit into a distinction" {
 
 test "rubbing out one stray at a time takes off one wing at a time" {
   set_time_limit(2m)
-  tab = hand_in(true_copy + strays[..2])
+  tab = hand_in(true_copy + strays(2))
   expect report(tab) == "Resit 3 of 5 marks 4 needed to pass"
   expect demon_seen(tab) == "A demon with a spare wing, a spare wing"
   tab.click("Amend")
@@ -73,14 +67,14 @@ test "rubbing out one stray at a time takes off one wing at a time" {
 
 test "amending costs nothing, and making it worse doesn't lose the best grade" {
   set_time_limit(2m)
-  tab = hand_in(true_copy + strays[..1])
+  tab = hand_in(true_copy + strays(1))
   earlier = notes(tab)
   expect report(tab) == "Pass 4 of 5 marks 4 needed to pass" and earlier.size == 1
   tab.click("Amend")
   summon(tab)
   expect report(tab) == "Pass 4 of 5 marks 4 needed to pass" and notes(tab) == earlier
   tab.click("Amend")
-  draw(tab, strays[1..3])
+  draw(tab, strays(3)[1..])
   summon(tab)
   expect report(tab) == "Resit 2 of 5 marks 4 needed to pass"
     and tab.count(role(:img, "passed")) == 1
@@ -99,7 +93,7 @@ test "Amend waits for the grade, and stands beside Original" {
 
 test "a full slate can be amended, and Undo stops at what was handed in" {
   set_time_limit(3m)
-  tab = hand_in(true_copy + strays)
+  tab = hand_in(true_copy + strays(9))
   expect report(tab) == "Resit 0 of 5 marks 4 needed to pass"
   tab.click("Amend")
   handed_in = readings(tab)
@@ -144,7 +138,8 @@ test "Amend puts the original away, leaving asks first, and Try again still star
 test "an amended drawing gets the same report as one that's drawn in one go" {
   set_time_limit(3m)
   (long_bar, straight_hook) = (bar(100, 400, 700, 400), bar(400, 500, 400, 800))
-  amended = hand_in([strays[0], rough_ring, rough_bar, strays[1]])
+  (first_stray, second_stray) = (strays(2)[0], strays(2)[1])
+  amended = hand_in([first_stray, rough_ring, rough_bar, second_stray])
   amended.click("Amend")
   amended.click("Redo bar C")
   draw(amended, [long_bar])
@@ -157,7 +152,7 @@ test "an amended drawing gets the same report as one that's drawn in one go" {
   expect expected.1 == "A demon with a toadstool, a misplaced tail, a spare wing"
 
   amended.close()
-  fresh = hand_in([rough_ring, long_bar, strays[1], straight_hook])
+  fresh = hand_in([rough_ring, long_bar, second_stray, straight_hook])
   expect (fresh.texts(css(".exam-sheet")), demon_seen(fresh)) == expected
 }
 
@@ -172,7 +167,7 @@ test "a double click on Amend doesn't wipe or summon, and a reload then asks fir
 // With a long report above it, the slate has far to move.
 test "on a phone a Resit's buttons fit, and Amend brings the slate into view" {
   set_time_limit(3m)
-  tab = hand_in(each<List<Stroke>>([rough_ring, rough_bar], true_copy + strays))
+  tab = hand_in(each<List<Stroke>>([rough_ring, rough_bar], true_copy + strays(9)))
   tab.resize(390, 640)
   buttons = tab.bounding_boxes(css(".controls button"))
   expect buttons.size == 5 and not tab.overflows_horizontally(css("html, .controls button"))
@@ -183,7 +178,6 @@ test "on a phone a Resit's buttons fit, and Amend brings the slate into view" {
 
   tab.click("Amend")
   wait(1s)
-  box = tab.bounding_box(slate)
-  expect box.y >= 0.0 and box.y + box.height <= 640.0
+  expect is_in_view(tab, slate, (390, 640))
   expect not tab.overflows_horizontally(css("html"))
 }

@@ -1,5 +1,7 @@
 import test_tabs { css, open_tab, role, wait }
-import ./player { color_on_slate, draw, open_exam, rough_bar, shows_diagram, slate, summon }
+import ./player {
+  color_on_slate, draw, is_in_view, open_exam, rough_bar, shows_diagram, slate, summon,
+}
 
 with test_tabs
 
@@ -48,8 +50,7 @@ test "on a phone the page fits, and the diagram is in view when it's shown again
   expect not tab.overflows_horizontally(css("html"))
   tab.click("Try again")
   wait(1s)
-  box = tab.bounding_box(slate)
-  expect box.y >= 0.0 and box.y + box.height <= 640.0
+  expect is_in_view(tab, slate, (360, 640))
 }
 
 test "the briefing warns of what each mistake does" {

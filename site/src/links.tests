@@ -2,11 +2,11 @@
 import json
 import test_tabs { BrowserTab, css }
 import ./player {
-  draw, open_exam, open_page, portraits, rough_bar, shows_diagram, speaker, standing,
+  draw, open_exam, open_page, portraits, rough_bar, shows_diagram, speaker, standing, store_sitting,
   store_transcript, summon, take_a_look, toasts,
 }
 import ./rules/sitting { Sitting, sitting_after }
-import ./rules/transcript { Transcript, copies }
+import ./rules/transcript { copies }
 
 with test_tabs
 
@@ -109,8 +109,7 @@ test "a link to the finals or a transcript does the same, whatever practice its 
   set_time_limit(4m)
   link = each("finals=1", "finals=2", "sitting=latest", "transcript=latest")
   tab = open_page("/", sitting: Sitting(1, true))
-  earlier = Transcript { candidate: 1, is_official: true, scripts: copies([0, 0, 0, 0, 0, 0]) }
-  tab.store(:local, "transcript", json.encode(earlier))
+  store_transcript(tab, [0, 0, 0, 0, 0, 0])
   expected = arrival_at(tab, "/?{link}")
   expect expected != arrival_at(tab, "/")
   for practice in [
@@ -200,7 +199,7 @@ test "a practice tab that missed the start of the sitting doesn't show its diagr
     if button != "Summon" { summon(tab) }
   }
 
-  tab.store(:local, "sitting", json.encode(Sitting(1, false)), is_heard: false)
+  store_sitting(tab, Sitting(1, false), is_heard: false)
   tab.click(button)
   expect tab.is_visible("Show the diagram") and says_why(tab)
   expect speaker(tab) != "Agatha Gloomwick"

@@ -6,7 +6,7 @@ import ./rules/hands { bar, octagon, through }
 import ./rules/paper { Candidate, Paper }
 import ./rules/sitting { Sitting }
 import ./rules/stroke { Stroke }
-import ./rules/transcript { Transcript, copies, copy_of }
+import ./rules/transcript { copy_of, transcript_of }
 
 pub const slate = css("#slate")
 pub const stage = css("#stage")
@@ -29,10 +29,30 @@ pub fn has_chalk(tab: BrowserTab, x: F64, y: F64) -> Bool { color_on_slate(tab, 
 // This place is on the usual diagram's ring, and is bare in the lesson and in a rough copy.
 pub fn shows_diagram(tab: BrowserTab) -> Bool { has_chalk(tab, 880, 480) }
 
-// A rough copy of that diagram, which is smaller than the original and off to one side.
+pub fn has_red_chalk(tab: BrowserTab, places: [Point]) -> Bool {
+  places.any(place => {
+    color = color_on_slate(tab, place.x, place.y)
+    color.a > 100 and color.r > color.g + 60
+  })
+}
+
+pub type Screen = (Int, Int)
+
+pub fn is_in_view(tab: BrowserTab, target: Str, window: Screen) -> Bool {
+  box = tab.bounding_box(target)
+  box.x >= 0.0
+    and box.y >= 0.0
+    and box.x + box.width <= F64(window.0)
+    and box.y + box.height <= F64(window.1)
+}
+
+// A rough copy of the usual diagram, which is smaller than the original and off to one side.
 pub const rough_ring = octagon(400, 400, 200)
 pub const rough_bar = bar(205, 400, 605, 405)
 pub const rough_hook = through([(400, 500), (400, 800), (350, 850), (300, 790)])
+
+// This stops short of the rough ring, which it should cross.
+pub const short_hook = through([(400, 720), (400, 900), (350, 950), (300, 890)])
 
 pub fn start_drawing(paper: Paper = :imp, candidate: Candidate = 1) -> BrowserTab {
   tab = open_exam(paper: paper, candidate: candidate)
@@ -52,9 +72,10 @@ pub fn draw_true_copy(tab: BrowserTab, paper: Paper) {
   draw(tab, copy_of(paper).map(stroke => List.filled_by(11, i => stroke[i * 4])))
 }
 
-pub fn drag_through(tab: BrowserTab, pixels: [Point]) {
+// The pixels are counted from the corner of `over`.
+pub fn drag_through(tab: BrowserTab, pixels: [Point], over: Str = slate) {
   for i, pixel in pixels {
-    tab.point_at(slate, pixel.x, pixel.y)
+    tab.point_at(over, pixel.x, pixel.y)
     if i == 0 { tab.pointer_down() }
   }
 
@@ -92,15 +113,19 @@ pub fn standing(tab: BrowserTab) -> Text {
 pub fn open_page(address: Str, sitting: Sitting? = none) -> BrowserTab {
   tab = open_blank_tab()
   tab.set_frame_rate(4)
-  if sitting is some(saved) { tab.store(:local, "sitting", json.encode(saved)) }
+  if sitting is some(saved) { store_sitting(tab, saved) }
   tab.visit(address)
   tab
 }
 
+// Another tab saves this. A page that doesn't hear of it is like one that was frozen.
+pub fn store_sitting(tab: BrowserTab, sitting: Sitting, is_heard: Bool = true) {
+  tab.store(:local, "sitting", json.encode(sitting), is_heard: is_heard)
+}
+
 // This is candidate 1's, and each paper has this many strays.
 pub fn store_transcript(tab: BrowserTab, extras: [Int]) {
-  transcript = Transcript { candidate: 1, is_official: true, scripts: copies(extras) }
-  tab.store(:local, "transcript", json.encode(transcript))
+  tab.store(:local, "transcript", json.encode(transcript_of(extras)))
 }
 
 pub fn open_finals(sitting: Sitting = Sitting(1, true)) -> BrowserTab {

@@ -2,21 +2,17 @@ import json
 import test_tabs { BrowserTab, css, role, wait }
 import ./player {
   best_degree, controls, draw, has_chalk, open_finals, open_page, portraits, readings, report,
-  rough_bar, rough_hook, rough_ring, shows_diagram, standing, summon, take_a_look, toasts,
+  rough_bar, rough_hook, rough_ring, shows_diagram, standing, store_sitting, store_transcript,
+  summon, take_a_look, toasts,
 }
 import ./rules/hands { bar }
 import ./rules/sitting { nearly_over, sitting_after }
 import ./rules/stroke { Spot, Stroke }
-import ./rules/transcript { copies }
+import ./rules/transcript { copies, transcript_of }
 
 with test_tabs
 
 const second_with_57 = `{"class":"second","marks":57,"out_of":64}`
-
-// Another tab saves this, and the page doesn't hear of it, as if it were frozen.
-fn miss(tab: BrowserTab, saved: Sitting) {
-  tab.store(:local, "sitting", json.encode(saved), is_heard: false)
-}
 
 // Chromium gives a site this many characters, counting the keys.
 const quota = 5 * 1024 * 1024
@@ -72,7 +68,7 @@ test "a tab that missed the look can't take another" {
   tab = open_finals()
   var looked = Sitting(1, true)
   expect looked.advance(1, :imp, :look)
-  miss(tab, looked)
+  store_sitting(tab, looked, is_heard: false)
   tab.click("Show the diagram")
   expect not shows_diagram(tab) and tab.is_visible("Summon")
 }
@@ -83,7 +79,7 @@ test "a tab that missed the first Summon catches up, whatever it does next" {
   take_a_look(tab)
   draw(tab, [rough_bar])
   marked = sitting_after(copies([0]))
-  miss(tab, marked)
+  store_sitting(tab, marked, is_heard: false)
   tab.click(each("Summon", "Wipe", "Undo"))
   expect report(tab) == "Distinction 5 of 5 marks 4 needed to pass"
   expect portraits(tab) == [] and tab.stored(:local, "sitting") == json.encode(marked)
@@ -91,7 +87,7 @@ test "a tab that missed the first Summon catches up, whatever it does next" {
 
 test "a tab that missed the start of a sitting doesn't begin another over it" {
   tab = open_page("/")
-  miss(tab, sitting_after(copies([0])))
+  store_sitting(tab, sitting_after(copies([0])), is_heard: false)
   tab.click("Sit the finals")
   expect standing(tab) == "Paper 1 of 6: Imp, 5 of 5 marks so far"
 }
@@ -99,7 +95,7 @@ test "a tab that missed the start of a sitting doesn't begin another over it" {
 test "abandoning spares a sitting that another tab began during the question" {
   tab = open_finals()
   tab.click("Abandon the finals")
-  miss(tab, Sitting(2, true))
+  store_sitting(tab, Sitting(2, true), is_heard: false)
   tab.click("Abandon them")
   expect tab.is_visible("Bifrons the Punctual") and tab.is_visible("Abandon the finals")
 }
@@ -276,11 +272,10 @@ test "with 2,000 characters free, the sixth Summon waits until there's room for 
 test "however much room there is, the sixth Summon keeps all of its records or changes nothing" {
   set_time_limit(4m)
   tab = open_finals(sitting: nearly_over([1, 1, 1, 1, 1, 0]))
-  earlier =
-    json.encode(Transcript { candidate: 1, is_official: true, scripts: copies([1, 2, 1, 1, 1, 1]) })
+  earlier = [1, 2, 1, 1, 1, 1]
   has_earlier = each(false, true)
   if has_earlier {
-    tab.store(:local, "transcript", earlier)
+    store_transcript(tab, earlier)
     tab.store(:local, "best-degree", second_with_57)
   }
 
@@ -290,7 +285,7 @@ test "however much room there is, the sixth Summon keeps all of its records or c
 
   keys = ["sitting", "transcript", "best-degree", "yearbook"]
   before = keys.map(key => tab.stored(:local, key))
-  least = if has_earlier { 0 } else { earlier.size - 100 }
+  least = if has_earlier { 0 } else { json.encode(transcript_of(earlier)).size - 100 }
   for room in least..least + 400 by 20 {
     leave_room(tab, room)
     tab.click("Summon")

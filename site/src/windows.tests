@@ -1,9 +1,9 @@
 // The slate and the demon in windows of every shape.
 import math { tau }
-import test_tabs { BoundingBox, BrowserTab, css, role, wait }
+import test_tabs { BrowserTab, css, role, wait }
 import ./player {
-  demon_seen, open_exam, open_page, readings, report, shows_diagram, slate, stage, start_drawing,
-  summon, take_a_look,
+  Screen, demon_seen, drag_through, is_in_view, open_exam, open_page, readings, report,
+  shows_diagram, slate, stage, start_drawing, summon, take_a_look,
 }
 import ./rules/geometry { Point }
 import ./rules/sitting { Sitting }
@@ -12,8 +12,6 @@ with test_tabs
 
 const frame = css(".slate")
 const frame_width = 10.0
-
-type Screen = (Int, Int)
 
 // Common sizes, the smallest, and both sides of each width at which the layout changes.
 const widths = [320, 390, 479, 568, 619, 620, 768, 844, 999, 1000, 1280, 2560]
@@ -25,13 +23,6 @@ fn open_in(window: Screen) -> BrowserTab {
   tab
 }
 
-fn is_in_view(box: BoundingBox, window: Screen) -> Bool {
-  box.x >= 0.0
-    and box.y >= 0.0
-    and box.x + box.width <= F64(window.0)
-    and box.y + box.height <= F64(window.1)
-}
-
 // These are in pixels, about the ring's center.
 const ring = List.filled_by(13, i => Point(0, 0).step(F64(i) * tau / 12.0, 50))
 const bar: List<Point> = [Point(-50, 0), Point(50, 0)]
@@ -41,12 +32,7 @@ const floating_hook: List<Point> = [Point(-18, 18), Point(14, 18), Point(20, 25)
 // `center` is measured from the frame's corner, since the frame is all that a player has to go by.
 fn draw_about(tab: BrowserTab, center: Point, paths: [List<Point>]) {
   for path in paths {
-    for i, point in path {
-      tab.point_at(frame, center.x + point.x, center.y + point.y)
-      if i == 0 { tab.pointer_down() }
-    }
-
-    tab.pointer_up()
+    drag_through(tab, path.map(point => center.plus(point)), over: frame)
   }
 }
 
@@ -72,7 +58,7 @@ test "on a phone on its side, the demon arrives with its extra horn in view" {
   summon(tab)
   expect report(tab) == "Pass 4 of 5 marks 4 needed to pass"
   expect demon_seen(tab) == "A demon with an extra horn"
-  expect is_in_view(tab.bounding_box(stage), (844, 390))
+  expect is_in_view(tab, stage, (844, 390))
 }
 
 test "on a small screen, the finals' one look shows the whole diagram and the count of seconds" {
@@ -81,8 +67,8 @@ test "on a small screen, the finals' one look shows the whole diagram and the co
   tab = open_page("/?finals=1")
   tab.resize(window.0, window.1)
   tab.click("Show the diagram")
-  expect is_in_view(tab.bounding_box(slate), window)
-  expect is_in_view(tab.bounding_box(role(:timer)), window)
+  expect is_in_view(tab, slate, window)
+  expect is_in_view(tab, role(:timer), window)
 }
 
 test "a phone that's turned during the look keeps the diagram and its count in view" {
@@ -92,7 +78,7 @@ test "a phone that's turned during the look keeps the diagram and its count in v
   wait(1s)
   tab.resize(844, 390)
   expect tab.texts(role(:timer)) == ["4"] and shows_diagram(tab)
-  expect [frame, role(:timer)].all(part => is_in_view(tab.bounding_box(part), (844, 390)))
+  expect [frame, role(:timer)].all(part => is_in_view(tab, part, (844, 390)))
   wait(1s)
   expect tab.texts(role(:timer)) == ["3"]
 }
@@ -126,9 +112,9 @@ test "in any window, the whole slate is in view for the look, and again for draw
   for height in heights {
     tab.resize(width, height)
     tab.click("Show the diagram")
-    expect [frame, role(:timer)].all(part => is_in_view(tab.bounding_box(part), (width, height)))
+    expect [frame, role(:timer)].all(part => is_in_view(tab, part, (width, height)))
     tab.click("I have it")
-    expect is_in_view(tab.bounding_box(frame), (width, height))
+    expect is_in_view(tab, frame, (width, height))
     tab.click("Imp")
   }
 }
@@ -172,9 +158,9 @@ test "after a phone is turned, chalk lands under the pointer from corner to corn
   take_a_look(tab)
   for window in [(long, short), (short, long)] {
     tab.resize(window.0, window.1)
-    box = tab.bounding_box(frame)
-    expect is_in_view(box, window)
+    expect is_in_view(tab, frame, window)
 
+    box = tab.bounding_box(frame)
     inset = frame_width + 1.0
     corners: List<Point> = [Point(inset, inset), Point(box.width - inset, box.height - inset)]
     draw_about(tab, Point(0, 0), [corners])
@@ -192,10 +178,10 @@ test "in any window, the whole demon is in view when it arrives" {
     take_a_look(tab)
     draw_about(tab, Point(100, 100), [bar])
     tab.click("Summon")
-    chamber = tab.bounding_box(stage)
-    expect is_in_view(chamber, (width, height))
+    expect is_in_view(tab, stage, (width, height))
 
     // A chamber that's any wider than this is cropped to below the top of a demon's head.
+    chamber = tab.bounding_box(stage)
     expect chamber.width <= chamber.height / 1.09
     tab.click("Imp")
   }

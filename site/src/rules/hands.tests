@@ -24,6 +24,11 @@ pub fn hook(x: F64, y: F64, neck_x: F64, neck_y: F64) -> Stroke {
 pub const star: List<Stroke> =
   List.filled_by(12, i => bar(20.0 + F64(i) * 80.0, 20, 980.0 - F64(i) * 80.0, 980))
 
+// Short bars in a row, in the margin above any diagram.
+pub fn strays(count: Int) -> List<Stroke> {
+  List.filled_by(count, i => bar(60.0 + F64(i) * 100.0, 15, 60.0 + F64(i) * 100.0, 75))
+}
+
 pub fn through(corners: [(F64, F64)]) -> Stroke {
   stroke_along(corners.map(((x, y)) => Point(x, y)))
 }

@@ -2,7 +2,7 @@ import math { tau }
 import random { Rng }
 import ./diagram { invent }
 import ./geometry { Point, path_of }
-import ./hands { bar, hook, ring, shaky }
+import ./hands { bar, hook, ring, shaky, star }
 import ./mistake { Pair }
 import ./paper { Candidate, Paper }
 import ./sketch { Sketch }
@@ -187,7 +187,6 @@ test "a drawing that only just passes does so, though the first matching found w
 }
 
 test "a slate full of bars that all cross is marked without trying every matching" {
-  star = List.filled_by(12, i => bar(F64(i) * 80.0, 0, 1000.0 - F64(i) * 80.0, 1000))
   expect mark(figure(invent(:archdemon, each(0..5))), figure(star)).grade() == :resit
 }
 

@@ -1,19 +1,20 @@
 import ./degree { Class }
-import ./hands { bar }
+import ./hands { strays }
 
-// A true copy, with stray bars in the margin above it.
+// A true copy, with this many strays.
 pub fn copy_of(paper: Paper, candidate: Candidate = 1, extras: Int = 0) -> Script {
-  invent(paper, candidate)
-    + List.filled_by(extras, i => bar(60.0 + F64(i) * 100.0, 15, 60.0 + F64(i) * 100.0, 75))
+  invent(paper, candidate) + strays(extras)
 }
 
 pub fn copies(extras: [Int], candidate: Candidate = 1) -> List<Script> {
   List.filled_by(extras.size, i => copy_of(Paper.all[i], candidate: candidate, extras: extras[i]))
 }
 
-fn results_for(extras: [Int]) -> Results {
-  Results(Transcript { candidate: 1, is_official: true, scripts: copies(extras) })
+pub fn transcript_of(extras: [Int]) -> Transcript {
+  Transcript { candidate: 1, is_official: true, scripts: copies(extras) }
 }
+
+fn results_for(extras: [Int]) -> Results { Results(transcript_of(extras)) }
 
 test "six true copies are six distinctions, and a First" {
   results = results_for([0, 0, 0, 0, 0, 0])

@@ -3,7 +3,8 @@ import test_tabs { BrowserTab, css, wait }
 import ../paint/chamber { chamber_height, chamber_width }
 import ../player {
   best_degree, controls, demon_seen, draw, draw_true_copy, has_chalk, open_finals, open_page,
-  portraits, readings, report, rough_hook, shows_diagram, stage, summon, take_a_look, toasts,
+  portraits, readings, report, rough_hook, shows_diagram, stage, store_sitting, store_transcript,
+  summon, take_a_look, toasts,
 }
 import ../rules/paper { Paper }
 import ../rules/sitting { Sitting, nearly_over, sitting_after }
@@ -13,8 +14,7 @@ with test_tabs
 
 pub fn open_transcript(extras: [Int]) -> BrowserTab {
   tab = open_page("/")
-  saved = Transcript { candidate: 1, is_official: true, scripts: copies(extras) }
-  tab.store(:local, "transcript", json.encode(saved))
+  store_transcript(tab, extras)
   tab.visit("/?transcript=latest")
   tab
 }
@@ -157,7 +157,7 @@ test "an old transcript doesn't give away a diagram to a candidate who is sittin
   tab = open_transcript([0, 0, 0, 0, 0, 0])
   tab.click("Reopen Gremlin")
   expect tab.is_visible("Original")
-  tab.store(:local, "sitting", json.encode(sitting_after(copies([1]), is_official: false)))
+  store_sitting(tab, sitting_after(copies([1]), is_official: false))
   expect rows(tab).size == 6 and tab.has_text(css(".toast"), "can’t be reopened yet")
   tab.click("Reopen Duke")
   expect rows(tab).size == 6 and not tab.is_visible("Original")
@@ -170,7 +170,7 @@ test "a transcript's tab that missed the start of the sitting doesn't give its d
   tab = open_transcript([0, 0, 0, 0, 0, 0])
   button = each("Reopen Duke", "Original")
   if button == "Original" { tab.click("Reopen Duke") }
-  tab.store(:local, "sitting", json.encode(Sitting(1, false)), is_heard: false)
+  store_sitting(tab, Sitting(1, false), is_heard: false)
   tab.click(button)
   expect rows(tab).size == 6 and tab.address() == "/?transcript=latest"
   expect toasts(tab)
@@ -180,7 +180,7 @@ test "a transcript's tab that missed the start of the sitting doesn't give its d
 test "an old transcript doesn't give away a diagram to another candidate who has the same picture" {
   set_time_limit(2m)
   tab = open_transcript([0, 0, 0, 0, 0, 0])
-  tab.store(:local, "sitting", json.encode(Sitting(65841, false)))
+  store_sitting(tab, Sitting(65841, false))
   tab.click("Reopen Imp")
   expect rows(tab).size == 6 and tab.has_text(css(".toast"), "can’t be reopened yet")
   tab.click("Reopen Gremlin")
@@ -218,8 +218,8 @@ test "amending a reopened paper gives an open sitting no second hand-in, and spo
   set_time_limit(3m)
   tab = open_transcript([2, 2, 0, 0, 0, 0])
   tab.click("Reopen Gremlin")
-  sitting = json.encode(sitting_after(copies([1]), is_official: false))
-  tab.store(:local, "sitting", sitting, is_heard: false)
+  sitting = sitting_after(copies([1]), is_official: false)
+  store_sitting(tab, sitting, is_heard: false)
   tab.click("Amend")
   expect rows(tab).size == 6 and tab.has_text(css(".toast"), "can’t be reopened yet")
 
@@ -229,5 +229,5 @@ test "amending a reopened paper gives an open sitting no second hand-in, and spo
   expect tab.texts(css(".marks")) == ["3 of 5 marks"]
   tab.click("Resume the finals")
   expect tab.texts(css(".marks")) == ["4 of 5 marks"] and not tab.is_visible("Amend")
-  expect tab.stored(:local, "sitting") == sitting
+  expect tab.stored(:local, "sitting") == json.encode(sitting)
 }

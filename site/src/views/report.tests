@@ -1,8 +1,8 @@
-import test_tabs { BrowserTab, css, role, wait }
+import test_tabs { css, role, wait }
 import ../paint/markup { plan_corrections }
 import ../player {
-  color_on_slate, drag_through, draw, has_chalk, notes, report, rough_bar, rough_hook, rough_ring,
-  slate, start_drawing, summon,
+  color_on_slate, drag_through, draw, has_chalk, has_red_chalk, notes, report, rough_bar,
+  rough_hook, rough_ring, short_hook, slate, start_drawing, summon,
 }
 import ../rules/diagram { invent }
 import ../rules/drawing { Drawing }
@@ -11,12 +11,9 @@ import ../rules/hands { bar, octagon, star, through }
 
 with test_tabs
 
-// Chalk is speckled and some lines are dotted, so this looks along a short stretch.
-fn is_red_along(tab: BrowserTab, x: F64, y: F64) -> Bool {
-  [-8.0, -4.0, 0.0, 4.0, 8.0, 12.0].any(offset => {
-    color = color_on_slate(tab, x + offset, y)
-    color.a > 100 and color.r > color.g + 60
-  })
+// Chalk is speckled and some lines are dotted, so red is looked for along a short stretch.
+fn stretch_at(x: F64, y: F64) -> List<Point> {
+  [-8.0, -4.0, 0.0, 4.0, 8.0, 12.0].map(offset => Point(x + offset, y))
 }
 
 test "a rough but true copy gets a distinction" {
@@ -25,7 +22,7 @@ test "a rough but true copy gets a distinction" {
   draw(tab, [rough_hook, rough_bar, rough_ring])
   summon(tab)
   expect report(tab) == "Distinction 5 of 5 marks 4 needed to pass"
-  expect tab.has_text(css(".speech"), "Flawless.") and is_red_along(tab, 922, 82)
+  expect tab.has_text(css(".speech"), "Flawless.") and has_red_chalk(tab, stretch_at(922, 82))
   expect tab.count(css(".note")) == 0 and tab.is_visible(css(".praise"))
 }
 
@@ -72,11 +69,11 @@ test "trying again shows the same diagram, and then a clean slate" {
 
 test "the demon crosses out a stray, and bridges a gap that should be a crossing" {
   tab = start_drawing()
-  short_hook = through([(400, 720), (400, 900), (350, 950), (300, 890)])
   draw(tab, [rough_ring, rough_bar, short_hook, bar(850, 200, 850, 600)])
-  expect not is_red_along(tab, 865, 413) and not is_red_along(tab, 418, 723)
+  expect not has_red_chalk(tab, stretch_at(865, 413))
+    and not has_red_chalk(tab, stretch_at(418, 723))
   summon(tab)
-  expect is_red_along(tab, 865, 413) and is_red_along(tab, 418, 723)
+  expect has_red_chalk(tab, stretch_at(865, 413)) and has_red_chalk(tab, stretch_at(418, 723))
 }
 
 test "the demon dots in a missing shape at the size and place of the drawing" {
@@ -85,7 +82,7 @@ test "the demon dots in a missing shape at the size and place of the drawing" {
   // These are the original's ring and hook at half size, so its bar belongs along y = 243.
   draw(tab, [octagon(280, 243, 160), through([(218, 304), (118, 404), (85, 395), (87, 354)])])
   summon(tab)
-  expect is_red_along(tab, 200, 243) and is_red_along(tab, 380, 243)
+  expect has_red_chalk(tab, stretch_at(200, 243)) and has_red_chalk(tab, stretch_at(380, 243))
 }
 
 test "where corrections are crowded, none is chalked over another's number" {

@@ -1,15 +1,13 @@
 import test_tabs { BrowserTab, css, wait }
 import ../player {
-  demon_seen, draw, rough_bar, rough_hook, rough_ring, stage, start_drawing, summon,
+  demon_seen, draw, rough_bar, rough_hook, rough_ring, short_hook, stage, start_drawing, summon,
 }
 import ../rules/demon { Deformity, Feature, arrange }
-import ../rules/hands { bar, star, through }
+import ../rules/hands { bar, star }
 import ../rules/paper { Candidate }
 import ../rules/stroke { Stroke }
 
 with test_tabs
-
-const short_hook = through([(400, 720), (400, 900), (350, 950), (300, 890)])
 
 // These are in the chamber's units.
 const top_of_head = Point(200.0, 218.0)  // This is between two of the horn's stripes.
