@@ -5,6 +5,7 @@ import widgets/toasts
 import widgets/tooltips
 import ./chalking
 import ./exam
+import ./invigilator
 import ./registry
 import ./sound
 import ./views/briefing { Briefing }
@@ -21,6 +22,12 @@ import ./views/stage { Stage }
 
 // However the page is used, a sitting is only abandoned after a yes.
 claim before registry.abandon(_) { dialog.confirm returned true }
+
+// No button can go round the invigilator to show, mark or amend a diagram.
+claim before exam.begin_look() { invigilator.put_away_any_secret returned false }
+claim before exam.mark_drawing() { invigilator.put_away_any_secret returned false }
+claim before exam.toggle_original() { invigilator.put_away_any_secret returned false }
+claim before exam.amend() { invigilator.put_away_any_secret returned false }
 
 type Shortcut = undo | cancel
 

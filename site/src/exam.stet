@@ -10,7 +10,6 @@ import ./rules/chalkwork { Script }
 import ./rules/diagram { invent }
 import ./rules/drawing { Drawing }
 import ./rules/paper { Candidate, Paper, candidate_count }
-import ./rules/sitting { Step }
 import ./rules/telling { Telling }
 import ./rules/transcript { Transcript }
 import ./rules/verdict { Verdict }
@@ -62,9 +61,6 @@ pub live original = Drawing(invent(@paper, @candidate))
 pub live spotlit_mistake = @notes.first_where(note => note.number == @spotlight)?.mistake
 pub live study_time = 1s * @paper.study_seconds
 
-// Whether the desk has a diagram that an open sitting has yet to mark, outside that sitting.
-pub live is_secret = (@room is :practice | :review(_)) and registry.keeps_secret(@candidate, @paper)
-
 // Only the finals keep a drawing, so in practice any stroke is unsaved.
 pub live has_unsaved_work = @phase == :drawing
   and if @room == :finals {
@@ -84,19 +80,10 @@ pub live can_amend = (@room is :practice | :review(_)) and @grade is some(:resit
 
 // Nobody can be holding the chalk while the diagram or the demon is there.
 tested claim @phase == :drawing or (chalking.gesture is none and chalking.redoing is none)
-tested claim not @is_secret
 
 pub fn any_candidate() -> Candidate { Random.below(candidate_count) }
 
-// In the finals, a look or a hand-in has to be on record before anything comes of it.
-fn is_allowed(step: Step) -> Bool {
-  if @room == :finals { return registry.advance(@candidate, @paper, step) }
-  registry.catch_up()
-  not @is_secret
-}
-
-pub fn show_diagram() {
-  if not is_allowed(:look) { return }
+pub fn begin_look() {
   @time_left = @study_time
   @progress = :studying
 }
@@ -126,9 +113,7 @@ pub fn agrees_to_leave() -> Bool {
     or await dialog.confirm("Abandon this drawing?", accept: "Abandon it", decline: "Keep drawing")
 }
 
-pub fn hand_in() {
-  if @phase != :drawing or chalking.is_blank { return }
-  if not is_allowed(:hand_in(chalking.strokes)) { return }
+pub fn mark_drawing() {
   chalking.put_down_chalk()
   outcome = Verdict(@original, chalking.drawing)
   portrait = Portrait(@candidate, @paper, outcome)
@@ -159,20 +144,11 @@ fn tell_more() {
 
 pub fn shine_on(number: Int?) { @spotlight = number }
 
-pub fn toggle_original() {
-  registry.catch_up()
-  @shows_original = not @shows_original
-}
-
-pub fn try_again() {
-  clear_desk()
-  show_diagram()
-}
+pub fn toggle_original() { @shows_original = not @shows_original }
 
 // Amending is always practice, so a paper that was reopened leaves its transcript as it is.
 pub fn amend() {
-  registry.catch_up()
-  if not @can_amend or @is_secret { return }
+  if not @can_amend { return }
   if @room != :practice {
     toasts.show("This is practice, so your transcript stays as it is.")
   }
@@ -207,7 +183,7 @@ pub fn restore_result(strokes: Script) {
   @progress = :summoned(Telling.all_at_once(Verdict(@original, chalking.drawing)))
 }
 
-fn clear_desk() {
+pub fn clear_desk() {
   chalking.start_from([])
   @progress = :waiting
   @spotlight = none

@@ -6,7 +6,7 @@ import ./exam
 import ./links
 import ./registry
 import ./rules/manners { name_of }
-import ./rules/paper { Candidate, Paper }
+import ./rules/paper { Candidate }
 import ./rules/sitting { Sitting }
 import ./rules/transcript { Results, Transcript }
 import ./sound
@@ -96,12 +96,6 @@ pub fn show_transcript(transcript: Transcript) {
   links.set_address(:transcript)
 }
 
-pub fn reopen(transcript: Transcript, paper: Paper) {
-  registry.catch_up()
-  exam.enter(:review(transcript), transcript.candidate, paper)
-  exam.restore_result(transcript.scripts[Int(paper)])
-}
-
 fn return_to_sitting() {
   lay_out(registry.sitting else return)
   links.set_address(:sitting)
@@ -147,26 +141,6 @@ task save_the_strokes {
   restart on chalking.strokes
 
   _ = registry.advance(exam.candidate, exam.paper, :chalk(chalking.strokes))
-}
-
-// A link can lead to a secret diagram, and so can a sitting that begins in another tab, or the
-// transcript of a candidate who is sitting again. This puts it away before it's drawn.
-task keep_the_diagrams_secret {
-  run while exam.is_secret
-
-  if exam.room is :review(transcript) {
-    show_transcript(transcript)
-    toasts.show(
-      "That diagram is still to be marked in your open finals, so it can’t be reopened yet."
-    )
-    return
-  }
-
-  while exam.is_secret { exam.call_next_candidate(exam.paper) }
-  toasts.show(
-    "That diagram is still to be marked in your finals, so here’s another candidate to practice on.",
-    duration: 10s,
-  )
 }
 
 // Back can bring a page out of the browser's cache just as it was left, diagram and all.

@@ -3,12 +3,13 @@ import icons { Icon }
 import ../chalking
 import ../exam
 import ../finals
+import ../invigilator
 import ../links
 
 pub view Controls() {
   <div class="controls" tabindex="-1">
     match exam.phase {
-      :waiting => <button class="primary" on.click={exam.show_diagram()}>
+      :waiting => <button class="primary" on.click={invigilator.show_diagram()}>
         <Icon name={icons.eye}/>"Show the diagram"
       </button>
       :studying => <button class="primary" on.click={exam.hide_diagram()}>"I have it"</button>
@@ -25,7 +26,7 @@ view DrawingControls() {
   <button disabled={chalking.is_blank} on.click={chalking.wipe()}>
     <Icon name={icons.eraser}/>"Wipe"
   </button>
-  <button class="primary" disabled={chalking.is_blank} on.click={exam.hand_in()}>
+  <button class="primary" disabled={chalking.is_blank} on.click={invigilator.hand_in()}>
     <Icon name={icons.flame}/>"Summon"
   </button>
 }
@@ -33,11 +34,11 @@ view DrawingControls() {
 // These wait for the grade, since what comes next depends on it.
 view ResultControls() {
   if not exam.is_all_told { return }
-  <button aria-pressed={exam.shows_original} on.click={exam.toggle_original()}>
+  <button aria-pressed={exam.shows_original} on.click={invigilator.toggle_original()}>
     <Icon name={icons.eye}/>"Original"
   </button>
   if exam.can_amend {
-    <button on.click={exam.amend()}><Icon name={icons.pencil}/>"Amend"</button>
+    <button on.click={invigilator.amend()}><Icon name={icons.pencil}/>"Amend"</button>
   }
   match exam.room {
     :practice => <PracticeControls/>
@@ -56,7 +57,7 @@ view ResultControls() {
 }
 
 view PracticeControls() {
-  <button on.click={exam.try_again()}><Icon name={icons.rotate_ccw}/>"Try again"</button>
+  <button on.click={invigilator.try_again()}><Icon name={icons.rotate_ccw}/>"Try again"</button>
   <button class="primary" on.click={exam.call_next_candidate(exam.next_paper else exam.paper)}>
     if exam.next_paper is some(paper) { "On to {paper.title}" } else { "Next candidate" }
   </button>

@@ -1,7 +1,7 @@
 // Each paper's portrait, marks and grade, and the degree that they add up to.
 import fields
 import extra/data_table
-import ../finals
+import ../invigilator
 import ../links
 import ../rules/degree { count_resits }
 import ../rules/manners { name_of }
@@ -44,7 +44,7 @@ pub view TranscriptSheet(transcript: Transcript, results: Results) {
           "paper" => <button
             class="row-link plain paper"
             aria-label="Reopen {line.paper.title}"
-            on.click={finals.reopen(transcript, line.paper)}
+            on.click={invigilator.reopen(transcript, line.paper)}
           >
             <Likeness portrait={outcome.portrait} pixels={120}/><u>{line.paper.title}</u>
           </button>
