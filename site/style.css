@@ -10,6 +10,8 @@
   --night: #150f1c;
   --ink: #2e2216;
   --red-ink: #a8281c;
+  --green-ink: #26683c;
+  --violet-ink: #5d3596;
   --rule: #b79e6e;
 }
 
@@ -91,26 +93,6 @@ h1 {
 .is-drawing :is(.toasts, .toast), .is-drawing ~ #notices { pointer-events: none }
 :is(.toasts, #notices) button { pointer-events: auto }
 
-.controls {
-  grid-area: controls;
-  outline: none;
-  display: flex;
-  flex-wrap: wrap;
-  gap: 8px;
-  align-content: start;
-  justify-content: center;
-}
-
-.controls button {
-  min-height: 46px;
-  padding-inline: 16px;
-  font-size: 1.05rem;
-}
-
-.controls button:not(.primary, .link) { border-color: transparent; background: #35264a }
-.controls button:not(.primary, .link):is(:enabled:hover, [aria-pressed="true"]) { background: #5a4280 }
-.controls .link { flex-basis: 100%; min-height: 36px; text-align: center }
-
 /* The sheet of parchment, which holds the briefing, the readings and then the report. */
 .exam-sheet {
   grid-area: sheet;
@@ -132,26 +114,24 @@ h1 {
 .aside { color: #65523a; font-style: italic }
 .red-ink { color: var(--red-ink) }
 
-.steps {
-  display: grid;
-  gap: 8px;
-  padding: 12px 0 12px 22px;
-  border-block: 3px double var(--rule);
-}
-
+/* The readings and the report's notes are both lists of entries. */
 .entries { padding: 0; outline: none; list-style: none }
 .entries > li { margin: 0; border-top: 1px solid var(--rule) }
 
-.readings li { display: flex; gap: 4px; align-items: center; padding: 8px 0 }
-.readings p { flex: 1; padding-left: 4px }
-.readings button { border: 1px solid var(--rule); background: none; box-shadow: none }
-.readings button:hover { background: #fff8 }
-.readings button[aria-pressed="true"] { background: var(--red-ink); color: white }
+/* A grade is inked and stamped alike on a report and on a transcript. */
+.exam-sheet [data-grade="resit"] { color: var(--red-ink) }
+.exam-sheet [data-grade="pass"] { color: var(--green-ink) }
+.exam-sheet [data-grade="distinction"] { color: var(--violet-ink) }
 
-.swatch { align-self: stretch; width: 5px; border-radius: 3px; background: #8d8796 }
-.swatch[data-kind="ring"] { background: #5b9fd6 }
-.swatch[data-kind="bar"] { background: #d6a621 }
-.swatch[data-kind="hook"] { background: #4fae6b }
+.exam-sheet .stamp {
+  padding: 2px 18px;
+  border: 5px double;
+  border-radius: 8px;
+  font-size: 1.9rem;
+  font-weight: 700;
+  letter-spacing: 0.08em;
+  rotate: -4deg;
+}
 
 @media (width < 1000px) {
   .hall { width: auto }
@@ -179,7 +159,6 @@ h1 {
   h1 { order: -1; font-size: 1.45rem }
   .sound { order: -1 }
   .graduation { grid-template: "chamber" 110vw "speech" "sheet" / minmax(0, 1fr); gap: 10px }
-  .controls button { padding-inline: 11px; font-size: 1rem }
 }
 
 /* On an upright phone the chamber is small until there's a demon in it. */

@@ -2,7 +2,7 @@
 import json { Json }
 import ./marking { Grade }
 
-// At graduation, a demon looks and sounds as it would after the grade that `mood` gives.
+// At graduation, the demon and the stamp are as they would be after the grade that `mood` gives.
 pub table Class | title: Str  | percent: Int | most_resits: Int | mood: Grade {
   no_degree     | "No degree" | 0            | 6                | :resit
   third         | "Third"     | 60           | 2                | :pass

@@ -6,21 +6,7 @@
   height: 128px;
 }
 
-h2.stamp {
-  margin-bottom: 12px;
-  padding: 2px 18px;
-  border: 5px double;
-  border-radius: 8px;
-  color: var(--red-ink);
-  font-size: 1.9rem;
-  font-weight: 700;
-  letter-spacing: 0.08em;
-  rotate: -4deg;
-}
-
-h2.stamp[data-grade="pass"] { color: #26683c }
-h2.stamp[data-grade="distinction"] { color: #5d3596 }
-
+h2.stamp { margin-bottom: 12px }
 .marks { font-size: 1.25rem; font-weight: 600 }
 .praise { padding-top: 14px; border-top: 1px solid var(--rule); text-align: center }
 

@@ -8,24 +8,10 @@ header { padding-bottom: 8px; border-bottom: 3px double var(--rule) }
 u { text-decoration-color: var(--rule); text-underline-offset: 3px }
 .results :global(tbody tr:hover) { background: #fff6 }
 
-[data-grade="resit"], [data-class="no_degree"] { color: var(--red-ink) }
-[data-grade="pass"], [data-class="second"], [data-class="third"] { color: #26683c }
-[data-grade="distinction"], [data-class="first"] { color: #5d3596 }
-
 .award { display: flex; flex-wrap: wrap; gap: 8px 24px; align-items: center; justify-content: center; margin-block: auto; padding-block: 6px }
 .total { font-size: 1.35rem; font-weight: 600 }
 
-.award h2.class {
-  padding: 2px 18px;
-  border: 5px double;
-  border-radius: 8px;
-  font-size: 1.9rem;
-  font-weight: 700;
-  letter-spacing: 0.08em;
-  rotate: -4deg;
-}
-
-.link { align-self: center; min-height: 36px; color: #5d3596 }
+.link { align-self: center; min-height: 36px; color: var(--violet-ink) }
 
 @media (width < 720px) {
   .results { font-size: 0.9rem }

@@ -55,7 +55,7 @@ pub view TranscriptSheet(transcript: Transcript, results: Results) {
     </data_table.Table>
     <div class="award">
       <p class="total">"{@degree.marks} of {@degree.out_of} marks"</p>
-      <h2 class="class" data-class={@degree.class}>{@degree.class.title}</h2>
+      <h2 class="stamp" data-grade={@degree.class.mood}>{@degree.class.title}</h2>
     </div>
     <p class="aside shortfall">
       {shortfall(@degree, count_resits(results.outcomes.map(row => row.score)))}
