@@ -20,15 +20,37 @@ body {
   background: radial-gradient(ellipse at 50% 0, #2d1d38, var(--night) 70%) no-repeat, var(--night);
 }
 
-/* The slate is as large as the window allows, and the other columns are measured by it. */
+/* Each size that several rules have to agree on is given here. */
 .hall {
-  /* Neither the slate nor the chamber is ever higher than this, so each can be seen whole. */
-  --tallest: calc(100dvh - 24px);
+  /* Neither the slate nor the chamber is ever higher than --tallest, so each can be seen whole. */
+  --clearance: 12px;
+  --tallest: calc(100dvh - 2 * var(--clearance));
+
+  /* The room above the chamber for the header and the finals, when it's scrolled into view. */
+  --headroom: 200px;
+
+  /* The chamber and the slate share their row in these parts. CSS can't work out an fr, so
+     --two-columns has to repeat them. */
+  --chamber-parts: 2;
+  --slate-parts: 3;
+  --two-columns: minmax(0, 2fr) minmax(0, 3fr);
+  --all-parts: calc(var(--chamber-parts) + var(--slate-parts));
+  --slate-share: calc(var(--slate-parts) / var(--all-parts));
+
+  /* The chamber's height over its width. Any less, and a demon loses the top of its head. */
+  --squattest: 1.1;
+
+  --gutter: 16px;
+  --speech-row: minmax(106px, auto);
   --sheet: clamp(290px, 24vw, 400px);
-  --slate: clamp(min(370px, var(--tallest)), min((100vw - var(--sheet) - 88px) * 0.6, 100dvh - 210px), 820px);
+
+  /* The slate is as large as the window allows, after four gutters and room for a scroll bar. */
+  --row-width: calc(100vw - var(--sheet) - 4 * var(--gutter) - 24px);
+  --slate: clamp(min(370px, var(--tallest)), min(var(--row-width) * var(--slate-share), 100dvh - 210px), 820px);
+
   width: fit-content;
   margin: 0 auto;
-  padding: 0 16px 40px;
+  padding: 0 var(--gutter) 40px;
   background: none;
 }
 
@@ -55,19 +77,20 @@ h1 {
   display: grid;
   grid-template:
     "chamber slate sheet" var(--slate)
-    "speech controls sheet" minmax(106px, auto)
-    / calc(var(--slate) * 2 / 3) var(--slate) var(--sheet);
-  gap: 16px;
+    "speech controls sheet" var(--speech-row)
+    / calc(var(--slate) * var(--chamber-parts) / var(--slate-parts)) var(--slate) var(--sheet);
+  gap: var(--gutter);
 }
 
 /* It's as wide as the desk, so that the header stays where it is. */
 .graduation {
+  --half-row: calc(var(--slate) * var(--all-parts) / var(--slate-parts) / 2);
   display: grid;
   grid-template:
     "chamber sheet" minmax(var(--slate), 1fr)
-    "speech sheet" minmax(106px, auto)
-    / calc(var(--slate) * 5 / 6) calc(var(--slate) * 5 / 6 + var(--sheet) + 16px);
-  gap: 16px;
+    "speech sheet" var(--speech-row)
+    / var(--half-row) calc(var(--half-row) + var(--gutter) + var(--sheet));
+  gap: var(--gutter);
 }
 
 .graduation #stage { contain: size }
@@ -80,12 +103,12 @@ h1 {
   box-shadow: 0 0 0 1px #ffffff14, 0 12px 32px #0008;
   object-fit: cover;
   object-position: 50% 85%;
-  scroll-margin-top: 200px;
+  scroll-margin-top: var(--headroom);
 }
 
 /* What's above the chamber is only scrolled to if that leaves all of the demon in view. */
-.desk[data-phase="summoned"] #stage {
-  scroll-margin-top: min(200px, var(--tallest) + 12px - var(--chamber-height));
+.is-summoned .desk #stage {
+  scroll-margin-top: min(var(--headroom), var(--tallest) + var(--clearance) - var(--chamber-height));
 }
 
 /* In a small window a message lies over the slate, where it mustn't hide the diagram or take chalk. */
@@ -140,17 +163,17 @@ h1 {
 
   /* At these widths, the chamber is just as high as the slate. */
   .desk {
-    --chamber-height: min(60vw, var(--tallest));
+    --chamber-height: min(100vw * var(--slate-share), var(--tallest));
     grid-template:
       "chamber slate"
       "speech controls"
       "sheet sheet"
-      / minmax(0, 2fr) minmax(0, 3fr);
-    max-width: calc(var(--tallest) * 5 / 3 + 16px);
+      / var(--two-columns);
+    max-width: calc(var(--tallest) * var(--all-parts) / var(--slate-parts) + var(--gutter));
     margin-inline: auto;
   }
 
-  .graduation { grid-template: "chamber sheet" 1fr "speech sheet" auto / minmax(0, 2fr) minmax(0, 3fr) }
+  .graduation { grid-template: "chamber sheet" 1fr "speech sheet" auto / var(--two-columns) }
 }
 
 @media (width < 620px) {
@@ -158,13 +181,13 @@ h1 {
   .hall > header { gap: 2px; justify-content: center; padding: 10px 0 }
   h1 { order: -1; font-size: 1.45rem }
   .sound { order: -1 }
-  .graduation { grid-template: "chamber" 110vw "speech" "sheet" / minmax(0, 1fr); gap: 10px }
+  .graduation { grid-template: "chamber" calc(100vw * var(--squattest)) "speech" "sheet" / minmax(0, 1fr); gap: 10px }
 }
 
 /* On an upright phone the chamber is small until there's a demon in it. */
 @media (width < 620px) and (aspect-ratio < 3/2) {
   .desk {
-    --chamber-height: min(110vw, var(--tallest));
+    --chamber-height: min(100vw * var(--squattest), var(--tallest));
     grid-template:
       "chamber speech" minmax(126px, auto)
       "slate slate"
@@ -175,10 +198,9 @@ h1 {
     max-width: var(--tallest);
   }
 
-  .desk[data-phase="summoned"] {
+  .is-summoned .desk {
     grid-template: "chamber" var(--chamber-height) "speech" "sheet" "slate" "controls" / minmax(0, 1fr);
   }
 
-  /* Any wider, and it would be cropped to below the top of the demon's head. */
-  .desk #stage { justify-self: center; max-width: calc(var(--chamber-height) / 1.1) }
+  .desk #stage { justify-self: center; max-width: calc(var(--chamber-height) / var(--squattest)) }
 }

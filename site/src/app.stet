@@ -67,6 +67,8 @@ view Page() {
     }
   }
 
+  // The phase is a class on the hall, since that holds the toasts and has Stet's notices beside it.
+  // Styling those from the desk would take :has(), which restyles the whole page.
   <div class="hall dark is-{exam.phase.name}" on.keydown={hear_key(event)}>
     <header><h1>"Summoning Circle Exam"</h1><Papers/><SoundSwitch/></header>
     <FinalsBar/>
@@ -83,7 +85,7 @@ view Page() {
 }
 
 view Desk() {
-  <main class="desk" data-phase={exam.phase.name}>
+  <main class="desk">
     <Stage/>
     <Speech/>
     <Slate/>

@@ -16,7 +16,7 @@
 canvas {
   display: block;
   width: 100%;
-  scroll-margin: 12px;
+  scroll-margin: var(--clearance);
   user-select: none;
 }
 
