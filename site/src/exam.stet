@@ -26,7 +26,9 @@ type Progress = waiting | studying | drawing | summoned(Telling)
 pub type Phase = waiting | studying | drawing | summoned
 
 const tick = 100ms
-const time_to_arrive = 1400ms
+
+// The smoke takes this long to clear, and then the demon begins on its notes.
+pub const time_to_arrive = 1400ms
 
 live saved = storage.slot("yearbook", Yearbook {})
 var yearbook_before = Yearbook {}

@@ -10,6 +10,9 @@ pub const chamber_width = 400.0
 pub const chamber_height = 600.0
 pub const floor_center = Point(200.0, 520.0)
 
+// A demon is this much larger in the chamber than in its portrait.
+const demon_scale = 1.08
+
 const doorway = "M90 440 V220 Q90 110 200 56 Q310 110 310 220 V440"
 
 pub fn paint_chamber(pen: Pen, seconds: F64) {
@@ -93,6 +96,14 @@ pub fn paint_floor_circle(pen: Pen, strokes: [Stroke], power: F64, seconds: F64)
     place = floor_center.plus(Point((F64(spark) * 5.1 + rise).sin() * 170.0, -rise * 460.0))
     disc(pen, place, 1.8, "rgb(255 205 150 / {(power * (1.0 - rise)).to_fixed(2)})")
   }
+}
+
+// Sets the pen to paint a demon that stands in the middle of the floor, and breathes. `growth` is 1
+// for its full size.
+pub fn stand_on_floor(pen: Pen, growth: F64, seconds: F64) {
+  size = growth * demon_scale
+  pen.translate(floor_center.x, floor_center.y)
+  pen.scale(size, size * (1.0 + (seconds * 2.0).sin() * 0.012))
 }
 
 // The puff of smoke that a demon arrives in, as `progress` goes from 0 to 1.

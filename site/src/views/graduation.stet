@@ -1,7 +1,8 @@
 // The end of the finals: the demon's speech, and its transcript.
 import browser
+import ../paint/animation { on_each_frame, spring }
 import ../paint/ceremony { paint_bunting, paint_confetti, paint_mortarboard }
-import ../paint/chamber { floor_center, paint_chamber, paint_floor_circle }
+import ../paint/chamber { paint_chamber, paint_floor_circle, stand_on_floor }
 import ../paint/creature { Creature }
 import ../paint/pen { Pen, isolated }
 import ../rules/degree { Class }
@@ -9,7 +10,6 @@ import ../rules/manners { graduation_speech }
 import ../rules/paper { Candidate }
 import ../rules/transcript { Results, Transcript }
 import ./speech { Bubble }
-import ./stage { on_each_frame, spring }
 import ./transcript_sheet { TranscriptSheet }
 
 pub view Graduation(transcript: Transcript) {
@@ -46,8 +46,7 @@ fn animate(canvas: HTMLCanvasElement, candidate: Candidate, class: Class) {
 
 // No mistakes are listed here, so the demon has no deformities.
 fn paint_graduand(pen: Pen, candidate: Candidate, class: Class, age: F64, seconds: F64) {
-  pen.translate(floor_center.x, floor_center.y)
-  pen.scale(1.08, 1.08 * (1.0 + (seconds * 2.0).sin() * 0.012))
+  stand_on_floor(pen, 1.0, seconds)
   Creature { candidate, deformities: [], grade: class.mood }.paint(pen, seconds, _ => 1.0)
   if class == :no_degree { return }
 

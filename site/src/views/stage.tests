@@ -1,4 +1,5 @@
 import test_tabs { BrowserTab, css, wait }
+import ../paint/chamber { chamber_width, floor_center }
 import ../player {
   demon_seen, draw, rough_bar, rough_hook, rough_ring, short_hook, stage, start_drawing, summon,
 }
