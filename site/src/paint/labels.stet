@@ -72,12 +72,23 @@ fn Clutter.merit(self, berth: Berth) -> F64 {
 
 pub data Label { words: Text, center: Point }
 
+const label_gap = 38.0
+
+fn half_width_of(words: Str) -> F64 { F64(words.size) * 7.5 }
+
+// Keeps later writing off labels that have already been placed.
+pub fn Clutter.add_labels(edit self, labels: [Label]) {
+  for label in labels {
+    @taken.push(Berth { center: label.center, half_width: half_width_of(label.words), gap: label_gap })
+  }
+}
+
 // A label for each shape.
 pub fn Clutter.label(edit self, drawing: Drawing, name: fn(Int) -> Text) -> List<Label> {
   var labels = List<Label>()
   for i, shape in drawing.shapes {
     words = name(i)
-    labels.push(Label { center: @place(shape.outline, F64(words.size) * 7.5, [38.0]), words })
+    labels.push(Label { center: @place(shape.outline, half_width_of(words), [label_gap]), words })
   }
 
   labels

@@ -6,7 +6,6 @@ import ../rules/matching { Matching }
 import ../rules/mistake { Mistake }
 import ../rules/relation { Relation }
 import ../rules/verdict { Verdict }
-import ../rules/wording { name_of }
 import ./chalk { chalk_line }
 import ./ghost { where_it_belongs }
 import ./labels { Clutter, Label }
@@ -27,7 +26,13 @@ data Marks {
 
 pub type Correction { number: Int, marks: Marks, center: Point }
 
-pub fn plan_corrections(verdict: Verdict, original: Drawing, attempt: Drawing) -> List<Correction> {
+// `labels` are the names that are written by the attempt's shapes, which no correction may cover.
+pub fn plan_corrections(
+  verdict: Verdict,
+  original: Drawing,
+  attempt: Drawing,
+  labels: [Label],
+) -> List<Correction> {
   var all_marks =
     verdict.notes.map(note => marks_for(note.mistake, verdict.marking.matching, original, attempt))
   if all_marks.size > most_with_words {
@@ -35,7 +40,7 @@ pub fn plan_corrections(verdict: Verdict, original: Drawing, attempt: Drawing) -
   }
 
   var clutter = Clutter(attempt)
-  _ = clutter.label(attempt, shape => name_of(attempt, shape))
+  clutter.add_labels(labels)
   for marks in all_marks { clutter.add(marks.solid.flatten() + marks.dotted) }
 
   var corrections = List<Correction>()

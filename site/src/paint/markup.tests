@@ -3,12 +3,13 @@ import ../rules/hands { shrunk, star }
 import ../rules/paper { Candidate, Paper }
 import ../rules/stroke { Stroke }
 import ../rules/wording { readings_of, remark_on }
+import ./labels { labels_for }
 
 fn expect_readable_numbers(shown: [Stroke], drawn: [Stroke]) {
   (original, attempt) = (Drawing(shown), Drawing(drawn))
   verdict = Verdict(original, attempt)
-  places =
-    plan_corrections(verdict, original, attempt).map(correction => correction.numeral_place())
+  places = plan_corrections(verdict, original, attempt, labels_for(attempt))
+    .map(correction => correction.numeral_place())
   expect places.size == verdict.notes.size
   for i, place in places {
     expect 20.0 < place.x < 980.0 and 20.0 < place.y < 980.0
@@ -39,6 +40,6 @@ test "any scrawl can be read, marked and corrected" (strokes: List<Stroke>) {
   verdict = Verdict(original, attempt)
   expect readings_of(attempt).size == attempt.strokes.size
   expect verdict.notes.all(note => remark_on(note, original, attempt).ends_with("."))
-  expect plan_corrections(verdict, original, attempt)
+  expect plan_corrections(verdict, original, attempt, labels_for(attempt))
     .all(correction => correction.center.length().is_finite())
 }

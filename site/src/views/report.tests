@@ -1,4 +1,5 @@
 import test_tabs { css, role, wait }
+import ../paint/labels { labels_for }
 import ../paint/markup { plan_corrections }
 import ../player {
   color_on_slate, drag_through, draw, has_chalk, has_red_chalk, notes, report, rough_bar,
@@ -99,7 +100,8 @@ test "where corrections are crowded, none is chalked over another's number" {
   summon(tab)
   original = Drawing(invent(:archdemon, 77))
   attempt = Drawing(paths.map(path => path.map(pixel => spot_at_pixel(pixel, width))))
-  for correction in plan_corrections(Verdict(original, attempt), original, attempt) {
+  verdict = Verdict(original, attempt)
+  for correction in plan_corrections(verdict, original, attempt, labels_for(attempt)) {
     for down in [-17.0, 18.0] {
       for across in [-5.0, 0.0, 5.0] {
         place = correction.numeral_place()

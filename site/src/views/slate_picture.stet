@@ -13,7 +13,7 @@ import ../rules/wording { name_of_partner }
 live labels = labels_for(chalking.drawing)
 
 live corrections = if exam.verdict is some(verdict) {
-  plan_corrections(verdict, exam.original, chalking.drawing)
+  plan_corrections(verdict, exam.original, chalking.drawing, @labels)
 } else {
   List<Correction>()
 }
