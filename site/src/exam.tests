@@ -1,12 +1,30 @@
 import test_tabs { css, role, wait }
 import ./player {
-  controls, demon_seen, drag_through, draw, draw_true_copy, has_chalk, open_exam, portraits, report,
-  rough_bar, rough_hook, rough_ring, speaker, start_drawing, summon,
+  controls, demon_seen, drag_through, draw, draw_true_copy, has_chalk, open_exam, open_page,
+  portraits, report, rough_bar, rough_hook, rough_ring, speaker, start_drawing, summon, take_a_look,
 }
 import ./rules/geometry { Point }
 import ./rules/hands { bar }
 
 with test_tabs
+
+test "the README's example is a distinction, and then a pass with a misplaced tail" {
+  set_time_limit(2m)
+  tab = open_page("/?paper=imp&candidate=1")
+  expect tab.is_visible("Paper 1: Imp") and speaker(tab) == "Agatha Gloomwick"
+  take_a_look(tab)
+  draw(tab, [rough_ring, rough_bar, rough_hook])
+  summon(tab)
+  expect report(tab) == "Distinction 5 of 5 marks 4 needed to pass"
+  expect demon_seen(tab) == "A demon with no deformities"
+
+  tab.click("Try again")
+  tab.click("I have it")
+  draw(tab, [rough_ring, bar(100, 400, 700, 400), rough_hook])
+  summon(tab)
+  expect report(tab) == "Pass 4 of 5 marks 4 needed to pass"
+  expect demon_seen(tab) == "A demon with a misplaced tail"
+}
 
 test "a pass leads on to the next paper, and is remembered" {
   tab = start_drawing()

@@ -79,7 +79,11 @@ fn half_width_of(words: Str) -> F64 { F64(words.size) * 7.5 }
 // Keeps later writing off labels that have already been placed.
 pub fn Clutter.add_labels(edit self, labels: [Label]) {
   for label in labels {
-    @taken.push(Berth { center: label.center, half_width: half_width_of(label.words), gap: label_gap })
+    @taken.push(Berth {
+      center: label.center,
+      half_width: half_width_of(label.words),
+      gap: label_gap,
+    })
   }
 }
 
