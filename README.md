@@ -20,7 +20,7 @@ Start the page from this folder.
 
 Now press **Try again**, and this time run the bar well out past the ring at both ends. The grade is Pass, with 4 of 5 marks, and Agatha arrives with a misplaced tail.
 
-That's all you need to play. The rest of this page gives [the finer rules](#the-finer-rules), [what is proved and what is only tested](#what-is-proved-and-what-is-only-tested), [the limits](#limits) and [a map of the code](#the-code).
+That's all you need to play. The rest of this file gives [the finer rules](#the-finer-rules), [what is proved and what is only tested](#what-is-proved-and-what-is-only-tested), [the limits](#limits) and [a map of the code](#the-code).
 
 ## The finer rules
 
@@ -129,13 +129,13 @@ Marking has these limits.
 - Where a missing shape is dotted in is a best guess, so tracing it may not mend the drawing.
 - Diagrams that are a few pixels apart, such as Imp 21 and 69911, count as different.
 
-Saving has these.
+Saving has these limits.
 
 - A marked practice drawing is dropped without a question.
 - Graduating stores the sitting twice, so one of over about 2.6 million characters has to be cut down or abandoned.
 - The finals' rules are kept in one browser's storage, so they don't hold against someone who edits or clears it, or opens the link in another browser. That storage has no lock, so two tabs that act within a few milliseconds could both count, and a browser that crashes may forget its last minute.
 
-The display has these.
+The display has these limits.
 
 - Stet's pages are experimental, and this one has only been tried in Chromium.
 - On a phone, a toast can cover a button, and the message that refuses a Summon may have to be scrolled to.

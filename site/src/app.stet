@@ -23,7 +23,7 @@ import ./views/stage { Stage }
 // However the page is used, a sitting is only abandoned after a yes.
 claim before registry.abandon(_) { dialog.confirm returned true }
 
-// No button can go round the invigilator to show, mark or amend a diagram.
+// No button can do any of these until the invigilator has found that the diagram isn't secret.
 claim before exam.begin_look() { invigilator.put_away_any_secret returned false }
 claim before exam.mark_drawing() { invigilator.put_away_any_secret returned false }
 claim before exam.toggle_original() { invigilator.put_away_any_secret returned false }

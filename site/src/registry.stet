@@ -86,6 +86,8 @@ data Record { name: Text, text: Text? }
 // What has to be saved before this sitting can be, in order.
 fn records_for(changed: Sitting?) -> List<Record> {
   var records = List<Record>()
+
+  // A transcript is saved when its sitting ends, or at the latest before another replaces that.
   if (changed?.transcript() else unsaved_transcript()) is some(transcript) {
     records.push(Record { name: transcript_key, text: json.encode(transcript) })
     records.push(Record { name: best_key, text: json.encode(best_after(transcript)) })
